@@ -1,0 +1,26 @@
+import ./baths
+import ./cracks { Crack }
+
+fn cracks_of(log: Logbook, name: Str) -> List<Crack> {
+  subject = log.subjects.first_where(other => other.name == name) else panic("no such name")
+  cracks.find(subject.days, log.last_day(), 14)
+}
+
+test "every seed tells the story, within one year" (seed: Int) {
+  log = final_year(seed)
+  expect log.subjects.size == 11
+  expect Date.from_day_number(log.first_day()).year == Date.from_day_number(log.last_day()).year
+  expect cracks_of(log, "The lamp") == []
+  expect cracks_of(log, "The cat").map(crack => crack.is_sealed) == [true]
+  expect cracks_of(log, "Letters to Ada").map(crack => crack.is_sealed) == [false]
+
+  dyes = baths.prepare(log).map(bath => log.subjects[bath.dye].name)
+  expect dyes.size == 12
+  expect dyes[0] == "Letters to Ada" and dyes[11] == "The voice in the fog"
+}
+
+test "the invented log reads back as itself" (seed: Int) {
+  expect logbook.parse(final_year(seed).text()) == final_year(seed)
+}
+
+expect final_year(1) != final_year(2)
