@@ -1,0 +1,30 @@
+// Points, numbers and lettering, as SVG wants them.
+import colors { Color }
+import markup
+import unicode
+import vectors { vec2 }
+
+pub type Point = vectors.Vec2<F64>
+
+pub fn at(x: F64, y: F64) -> Point { vec2(x, y) }
+
+pub fn number(value: F64, places: Int = 1) -> Text { "{value.round_to(places)}" }
+
+pub fn pair(point: Point, places: Int = 1) -> Text {
+  "{number(point.x, places)} {number(point.y, places)}"
+}
+
+// Shortens text to fit a number of columns, and puts it on one line.
+pub fn fitted(text: Str, columns: Int) -> Text {
+  unicode.truncate(unicode.words(text).join(" "), columns)
+}
+
+// A drop of dye inside a ring of wax, which shows whose colour it is.
+pub fn swatch(center: Point, radius: F64, color: Color) -> Html {
+  """
+    <circle cx="{number(center.x)}" cy="{number(center.y)}" r="{number(radius)}" fill="{color}" stroke="#e6e2bd" stroke-width="1.4"/>
+    """
+}
+
+expect pair(at(1.26, -0.01)) == "1.3 0"
+expect fitted("The voice\tin the fog", 12) == "The voice i…"

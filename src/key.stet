@@ -1,0 +1,71 @@
+// The small key at the foot of the poster, which dates each face's worst fracture.
+import markup
+import time { Date, DayNumber }
+import ./batik { Face }
+import ./cracks { Crack }
+import ./drawing { at, fitted, number }
+
+const row_height = 56.0
+const column_width = 466.0
+
+// The key is laid out in columns of one size, and a crowded one is then scaled down to fit.
+fn column_count(face_count: Size) -> Int { max(3, (face_count / 2).isqrt()) }
+
+fn scale(face_count: Size, width: F64) -> F64 {
+  width / (F64(column_count(face_count)) * column_width)
+}
+
+pub fn height(face_count: Size, width: F64) -> F64 {
+  F64(face_count.ceil_div(column_count(face_count))) * row_height * scale(face_count, width)
+}
+
+pub fn draw(faces: [Face], width: F64) -> Html {
+  columns = column_count(faces.size)
+  var entries = List<Html>()
+  for place, face in faces {
+    x = F64(place % columns) * column_width
+    y = F64(place / columns) * row_height
+    entries.push("""
+      <g class="entry" transform="translate({number(x)} {number(y)})">{drawing.swatch(at(12, 24), 10, face.color)}
+      <text x="34" y="20" font-size="20">{fitted(face.name, 34)}</text>
+      <text x="34" y="41" font-size="17" font-style="italic" opacity=".78">{fracture(face)}</text></g>
+
+      """)
+  }
+
+  """
+    <g id="key" transform="scale({number(scale(faces.size, width), 6)})">{entries}</g>
+    """
+}
+
+fn fracture(face: Face) -> Text {
+  if cracks.worst(face.cracks) is some(crack) { describe(crack) } else { "never cracked" }
+}
+
+// Says, for example, "9 Mar – 2 May 1911 · 55 days, sealed".
+pub fn describe(crack: Crack) -> Text {
+  state = if crack.is_sealed { "sealed" } else { "still open" }
+  "{span(crack.first, crack.last)} · {crack.days().with_noun("day", "days")}, {state}"
+}
+
+pub fn span(first: DayNumber, last: DayNumber) -> Text {
+  from = Date.from_day_number(first)
+  to = Date.from_day_number(last)
+  end = "{day_and_month(to)} {to.year}"
+  if from == to { return end }
+  if from.year == to.year { return "{day_and_month(from)} – {end}" }
+  "{day_and_month(from)} {from.year} – {end}"
+}
+
+fn day_and_month(date: Date) -> Text { "{date.day} {short_month(date.month)}" }
+
+pub fn short_month(month: time.Month) -> Str { time.month_names[month - 1].first_bytes(3) }
+
+test "a crack is dated by its first and last silent days" {
+  expect describe(Crack { first: 31, opened: 44, last: 59, is_sealed: true })
+    == "1 Feb – 1 Mar 1970 · 29 days, sealed"
+  expect describe(Crack { first: -1, opened: 12, last: 20, is_sealed: false })
+    == "31 Dec 1969 – 21 Jan 1970 · 22 days, still open"
+  expect describe(Crack { first: 0, opened: 0, last: 0, is_sealed: true })
+    == "1 Jan 1970 · 1 day, sealed"
+}

@@ -1,0 +1,51 @@
+// Lays out the poster, from the title at the top to the key at the foot.
+import markup
+import unicode
+import ./batik { Batik }
+import ./drawing { fitted, number }
+import ./key
+
+const width = 1600.0
+const margin = 110.0
+const inner_width = width - 2.0 * margin
+const heading_height = 250.0
+
+pub fn draw(batik: Batik, title: Str) -> Text {
+  key_top = heading_height
+  height = (key_top + 50.0 + key.height(batik.faces.size, inner_width) + 95.0).ceil()
+  svg: Html = """
+    <svg xmlns="http://www.w3.org/2000/svg" viewBox="0 0 {width} {height}" font-family="Georgia, 'Liberation Serif', 'Times New Roman', serif" fill="#e6e2bd">
+    <title>{title}</title>
+    <rect width="{width}" height="{height}" fill="#10161c"/>
+    {heading(batik, title)}
+    <g transform="translate({margin} {number(key_top)})">
+    {caption("The worst fractures", "A crack is a silence of {batik.patience.with_noun("day", "days")} or more. The longer the silence, the farther it runs.")}
+    <g transform="translate(0 50)">{key.draw(batik.faces, inner_width)}</g>
+    </g>
+    </svg>
+
+    """
+  svg.xml()
+}
+
+fn heading(batik: Batik, title: Str) -> Html {
+  shown = fitted(title, 90)
+  size = min(76.0, 2.0 * inner_width / F64(max(1, unicode.display_width(shown))))
+  coats = batik.faces.sum(face => face.coats).with_noun("coat", "coats")
+  cracks = batik.faces.sum(face => face.cracks.size).with_noun("crack", "cracks")
+  """
+    <g text-anchor="middle">
+    <text x="{width / 2.0}" y="168" font-size="{number(size)}">{shown}</text>
+    <text x="{width / 2.0}" y="216" font-size="23" font-style="italic" opacity=".8">{key.span(batik.first_day, batik.last_day)} · {coats} of wax · {cracks}</text>
+    </g>
+    """
+}
+
+// A ruled line under a section's name, with a note on the right.
+fn caption(name: Str, note: Str) -> Html {
+  """
+    <text y="20" font-size="16" letter-spacing="3.5">{name.upper_ascii()}</text>
+    <text x="{inner_width}" y="20" font-size="17" font-style="italic" text-anchor="end" opacity=".78">{note}</text>
+    <path d="M0 34H{inner_width}" stroke="#e6e2bd" stroke-width="2.4" stroke-linecap="round" stroke-dasharray="0 8" opacity=".6"/>
+    """
+}
