@@ -28,8 +28,8 @@ const spells: List<Spell> = [
   spell("The garden", 148, 180, rest: 7),
   spell("Whisky", 120, 135, rest: 7),
   spell("Whisky", 212, 270, rest: 2),
-  spell("The voice in the fog", 235, 272, rest: 7),
-  spell("The voice in the fog", 272, last_day, rest: 1),
+  spell("Voice in the fog", 235, 272, rest: 7),
+  spell("Voice in the fog", 272, last_day, rest: 1),
 ]
 
 fn spell(name: Str, from: Int, to: Int, rest: Int) -> Spell { Spell { name, from, to, rest } }

@@ -16,7 +16,7 @@ test "every seed tells the story, within one year" (seed: Int) {
 
   dyes = baths.prepare(log).map(bath => log.subjects[bath.dye].name)
   expect dyes.size == 12
-  expect dyes[0] == "Letters to Ada" and dyes[11] == "The voice in the fog"
+  expect dyes[0] == "Letters to Ada" and dyes[11] == "Voice in the fog"
 }
 
 test "the invented log reads back as itself" (seed: Int) {

@@ -2,6 +2,8 @@
 import markup
 import unicode
 import ./batik { Batik }
+import ./calendar
+import ./cloth
 import ./drawing { fitted, number }
 import ./key
 
@@ -11,17 +13,23 @@ const inner_width = width - 2.0 * margin
 const heading_height = 250.0
 
 pub fn draw(batik: Batik, title: Str) -> Text {
-  key_top = heading_height
+  baths_top = heading_height
+  key_top = baths_top + 50.0 + calendar.height
   height = (key_top + 50.0 + key.height(batik.faces.size, inner_width) + 95.0).ceil()
   svg: Html = """
     <svg xmlns="http://www.w3.org/2000/svg" viewBox="0 0 {width} {height}" font-family="Georgia, 'Liberation Serif', 'Times New Roman', serif" fill="#e6e2bd">
     <title>{title}</title>
-    <rect width="{width}" height="{height}" fill="#10161c"/>
+    {cloth.ground(batik, width, height)}
     {heading(batik, title)}
+    <g transform="translate({margin} {number(baths_top)})">
+    {caption("The dye baths", "Each month has the colour of its busiest name, and stains every crack that lies open.")}
+    <g transform="translate(0 46)">{calendar.draw(batik, inner_width)}</g>
+    </g>
     <g transform="translate({margin} {number(key_top)})">
     {caption("The worst fractures", "A crack is a silence of {batik.patience.with_noun("day", "days")} or more. The longer the silence, the farther it runs.")}
     <g transform="translate(0 50)">{key.draw(batik.faces, inner_width)}</g>
     </g>
+    {cloth.light(width, height)}
     </svg>
 
     """

@@ -1,0 +1,52 @@
+// The row of dye baths. Each month hangs as a tumpal, the pointed border motif of a batik sarong.
+import markup
+import time { Date, YearMonth }
+import ./batik { Batik }
+import ./drawing { fitted, number }
+import ./key
+
+pub const height = 125.0
+
+pub fn draw(batik: Batik, width: F64) -> Html {
+  first = Date.from_day_number(batik.first_day).year_month()
+  months = first.through(Date.from_day_number(batik.last_day).year_month())
+  slot = min(width / F64(months.size), 170.0)
+  left = (width - slot * F64(months.size)) / 2.0
+
+  var parts = List<Html>()
+  for bath in batik.baths {
+    month = Date.from_day_number(bath.first).year_month()
+    x = left + slot * F64(first.months_until(month))
+    face = batik.faces[bath.dye]
+    shown = if slot >= 80.0 { fitted(face.name, (slot / 7.0).to_int_clamped(1, 40)) } else { "" }
+    parts.push("""
+      <g class="bath" transform="translate({number(x, 2)} 0)"><title>{month}: {face.name}</title>
+      <g transform="scale({number(slot / 100.0, 6)} 1)"><path d="M2 0H98Q70 22 50 66Q30 22 2 0" fill="{face.color}"/>
+      <path d="M24 7H76Q59 22 50 44Q41 22 24 7" fill="none" stroke="#e6e2bd" stroke-width="2.6" stroke-linecap="round" stroke-dasharray="0 6.5"/></g>
+      <text x="{number(slot / 2.0)}" y="110" font-size="14" font-style="italic" opacity=".78">{shown}</text></g>
+
+      """)
+  }
+
+  for place, month in months {
+    text = label(month, place, months.size) else continue
+    parts.push("""
+      <text x="{number(left + slot * (F64(place) + 0.5))}" y="90" font-size="18">{text}</text>
+      """)
+  }
+
+  """
+    <g text-anchor="middle">{parts}</g>
+    """
+}
+
+// Names every month if there's room, and otherwise marks the start of some years.
+fn label(month: YearMonth, place: Size, month_count: Size) -> Text? {
+  if month_count <= 26 {
+    starts_year = month.month == 1 and place > 0
+    return if starts_year { "{month.year}" } else { "{key.short_month(month.month)}" }
+  }
+
+  years_apart = month_count.ceil_div(12 * 20)
+  if month.month == 1 and month.year % years_apart == 0 { "{month.year}" } else { none }
+}
