@@ -61,7 +61,8 @@ fn run(options: Options) {
   output = if options.print_log {
     log.text()
   } else {
-    poster.draw(batik.make(log, options.silence), options.title else default_title(options))
+    title = options.title else default_title(options)
+    poster.draw(batik.make(log, options.silence), title, options.seed)
   }
 
   io.save_or_print(options.out?.path(), add => add(output)) catch e {

@@ -5,6 +5,7 @@ import ./batik { Batik }
 import ./calendar
 import ./cloth
 import ./drawing { fitted, number }
+import ./gallery
 import ./key
 
 const width = 1600.0
@@ -12,8 +13,8 @@ const margin = 110.0
 const inner_width = width - 2.0 * margin
 const heading_height = 250.0
 
-pub fn draw(batik: Batik, title: Str) -> Text {
-  baths_top = heading_height
+pub fn draw(batik: Batik, title: Str, seed: Int) -> Text {
+  baths_top = heading_height + gallery.height(batik.faces.size, inner_width) + 25.0
   key_top = baths_top + 50.0 + calendar.height
   height = (key_top + 50.0 + key.height(batik.faces.size, inner_width) + 95.0).ceil()
   svg: Html = """
@@ -21,6 +22,7 @@ pub fn draw(batik: Batik, title: Str) -> Text {
     <title>{title}</title>
     {cloth.ground(batik, width, height)}
     {heading(batik, title)}
+    <g transform="translate({margin} {heading_height})">{gallery.draw(batik, inner_width, seed)}</g>
     <g transform="translate({margin} {number(baths_top)})">
     {caption("The dye baths", "Each month has the colour of its busiest name, and stains every crack that lies open.")}
     <g transform="translate(0 46)">{calendar.draw(batik, inner_width)}</g>
