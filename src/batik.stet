@@ -5,6 +5,7 @@ import ./baths { Baths }
 import ./cracks { Crack, Days }
 import ./dyes
 import ./logbook { Logbook }
+import ./stains
 
 pub data Face { name: Text, color: Color, coats: Size, cracks: List<Crack> }
 
@@ -54,4 +55,18 @@ pub fn Face.mood(self) -> Mood {
 
   if @cracks.is_empty() { return :asleep }
   if @cracks.all(crack => crack.is_sealed) { :mended } else { :staring }
+}
+
+// The colour of whatever came next: the dye that holds most of the face's worst fracture. A face
+// with no such stain has only its own colour.
+pub fn Batik.successor_color(self, face: Face) -> Color {
+  crack = cracks.worst(face.cracks) else return face.color
+  var held = Map<Size, Int>(), done = 0
+  for stretch in stains.stretches(crack, @baths) {
+    if stretch.dye is some(dye) { held.get_or_insert(dye, 0) += stretch.until - done }
+    done = stretch.until
+  }
+
+  most = held.entry_list().max_by(entry => entry.value) else return face.color
+  @color_of(most.key)
 }

@@ -1,6 +1,5 @@
 import time { Date }
 import ./logbook { Mention }
-import ./stains
 
 fn stains_of(batik: Batik, name: Str) -> List<Text> {
   face = batik.faces.first_where(other => other.name == name) else panic("no such name")
@@ -21,6 +20,7 @@ test "the friend you stopped calling in March stares out in the colour of your n
   expect batik.faces.map(face => (face.name, face.coats, face.mood()))
     == [("Friend", 2, :staring), ("Gym", 2, :mended), ("Job", 9, :asleep)]
   expect stains_of(batik, "Friend") == ["2026-04 Job", "2026-05 Job"]
+  expect batik.successor_color(batik.faces[0]) == batik.faces[2].color
   expect batik.full_scale >= batik.faces[0].cracks[0].days()
 }
 

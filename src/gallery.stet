@@ -2,6 +2,7 @@
 import markup
 import ./batik { Batik, Face }
 import ./drawing { Point, at, fitted, number, pair }
+import ./expression
 import ./mask { Mask, uniform }
 import ./wax
 
@@ -71,7 +72,8 @@ fn portrait(batik: Batik, id: Size, seed: Int) -> Html {
     <title>{face.name}</title>
     <g transform="rotate({number(shape.lean)})">
     <path d="{shape.outline(_ => 1.19)}" fill="none" stroke="{face.color}" stroke-width="7" stroke-linecap="round" stroke-dasharray="0 14"/>
-    {wax.draw(shape, face.coats, id, edit rng)}</g>
+    {wax.draw(shape, face.coats, id, edit rng)}
+    {expression.draw(shape, face.mood(), batik.successor_color(face))}</g>
     <text y="240" font-size="25" font-style="italic" text-anchor="middle">{fitted(face.name, 26)}</text>
     """
 }
