@@ -1,6 +1,7 @@
 // Arranges the faces in staggered rows, in the order in which their names first appear.
 import markup
 import ./batik { Batik, Face }
+import ./crackle
 import ./drawing { Point, at, fitted, number, pair }
 import ./expression
 import ./mask { Mask, uniform }
@@ -58,7 +59,7 @@ pub fn draw(batik: Batik, width: F64, seed: Int) -> Html {
   }
 
   """
-    <defs>{wax.definitions}</defs>
+    <defs>{wax.definitions}{crackle.definitions}</defs>
     <g transform="translate({number(width / 2.0)} 0) scale({number(scale(rows, width), 6)})">
     {portraits}</g>
     """
@@ -73,7 +74,8 @@ fn portrait(batik: Batik, id: Size, seed: Int) -> Html {
     <g transform="rotate({number(shape.lean)})">
     <path d="{shape.outline(_ => 1.19)}" fill="none" stroke="{face.color}" stroke-width="7" stroke-linecap="round" stroke-dasharray="0 14"/>
     {wax.draw(shape, face.coats, id, edit rng)}
-    {expression.draw(shape, face.mood(), batik.successor_color(face))}</g>
+    {expression.draw(shape, face.mood(), batik.successor_color(face))}
+    {crackle.draw(batik, face, shape, rng)}</g>
     <text y="240" font-size="25" font-style="italic" text-anchor="middle">{fitted(face.name, 26)}</text>
     """
 }
