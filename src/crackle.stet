@@ -84,5 +84,5 @@ fn strokes(edges: [Edge], tip: F64) -> List<Html> {
 // A vein is as wide as it has far to go, so it tapers to its tip.
 fn width_in_tenths(edge: Edge, tip: F64) -> Int {
   remaining = (tip - edge.born) * edge.order.pace
-  10 + 4 * (remaining.sqrt() * 0.5).to_int_clamped(0, 10)
+  7 + 4 * (remaining.sqrt() * 0.5).to_int_clamped(0, 10)
 }

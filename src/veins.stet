@@ -11,11 +11,12 @@ import ./mask { Mask, uniform }
 pub data Edge { from: Point, to: Point, born: F64, done: F64, order: Order }
 
 // `pace` is how far a vein runs for each unit of the trunk, and `spacing` is between its forks.
-pub table Order | pace: F64 | spacing: F64 {
-  trunk         | 1.0       | 40.0
-  bough         | 0.52      | 31.0
-  twig          | 0.26      | 29.0
-  hair          | 0.12      | 0.0
+// `tries` is how many courses it chooses among.
+pub table Order | pace: F64 | spacing: F64 | tries: Size {
+  trunk         | 1.0       | 36.0         | 32
+  bough         | 0.64      | 33.0         | 24
+  twig          | 0.33      | 34.0         | 6
+  hair          | 0.16      | 0.0          | 3
 }
 
 table offshoot(order: Order) -> Order? {
@@ -35,7 +36,7 @@ const cell_size = 12.0
 const grid_size = 40
 
 pub fn Field.new(mask: Mask, take rng: Rng) -> Field {
-  next_root = uniform(edit rng, -0.85, -0.15) * pi  // The first crack starts on the brow.
+  next_root = uniform(edit rng, -0.8, -0.2) * pi  // The first crack starts on the brow.
   Field { mask, rng, crowding: List.filled(grid_size * grid_size, 0.0), next_root }
 }
 
@@ -50,67 +51,89 @@ pub fn Field.grow(edit self, reach: F64) -> List<Edge> {
   shoots.push_back(Shoot { point: root, bearing: inward(root), born: 0, order: :trunk })
   while shoots.pop_front() is some(shoot) {
     vein = @run(shoot, reach)
-    for fork in @forks(shoot, vein, reach) { shoots.push_back(fork) }
+    for fork in forks(shoot, vein, reach) { shoots.push_back(fork) }
     edges.append(vein)
   }
 
   edges
 }
 
+// Tries several courses for a vein, and takes the one that finds the most whole wax.
 fn Field.run(edit self, shoot: Shoot, reach: F64) -> List<Edge> {
-  var vein = List<Edge>(), from = shoot.point, bearing = shoot.bearing, born = shoot.born
+  courses = List.filled_by(shoot.order.tries, _ => @wander(shoot, reach))
+  best = courses.find_min_by(course => @resistance(course)) else panic("every order has a try")
+  for edge in courses[best] { @crowd(edge.to) }
+  courses[best]
+}
+
+fn Field.wander(edit self, shoot: Shoot, reach: F64) -> List<Edge> {
+  swerve = if shoot.order == :trunk {
+    uniform(edit @rng, 0, 0.7)
+  } else {
+    uniform(edit @rng, 0.6, 1.9)
+  }
+
+  var bearing = shoot.bearing + if @rng.chance(0.5) { swerve } else { -swerve }
+  var course = List<Edge>(), from = shoot.point, born = shoot.born
   while born < reach {
     to = @step(from, edit bearing)
     done = born + (to - from).length() / shoot.order.pace
-    vein.push(Edge { from, to, born, done, order: shoot.order }.between(born, reach))
-    @crowding[cell(to)] += 1.0
+    course.push(Edge { from, to, born, done, order: shoot.order }.between(born, reach))
     from = to
     born = done
   }
 
-  vein
+  course
 }
 
-fn Field.forks(edit self, parent: Shoot, vein: [Edge], reach: F64) -> List<Shoot> {
+fn forks(parent: Shoot, vein: [Edge], reach: F64) -> List<Shoot> {
   order = offshoot(parent.order) else return []
-  var shoots = List<Shoot>(), born = parent.born, side = if @rng.chance(0.5) { 1.0 } else { -1.0 }
+  var shoots = List<Shoot>(), born = parent.born
   loop {
     born += fork_rhythm[shoots.size % 5] * parent.order.spacing / parent.order.pace
     if born >= reach { return shoots }
     edge = vein.first_where(other => other.done >= born) else panic("a vein grows until `reach`")
     along = edge.to - edge.from
-    bearing = along.y.atan2(along.x) + side * uniform(edit @rng, 0.7, 1.35)
-    shoots.push(Shoot { point: edge.from, bearing, born, order })
-    side = -side
+    shoots.push(Shoot { point: edge.from, bearing: along.y.atan2(along.x), born, order })
   }
 }
 
-// Turns a little toward open wax, and takes one jagged step, which never leaves the mask.
+// Takes one jagged step, which glances off the rim and never leaves the mask.
 fn Field.step(edit self, from: Point, edit bearing: F64) -> Point {
-  var best = bearing, least = F64.infinity()
-  for turn in [0.0, -0.3, 0.3, -0.7, 0.7, -1.2, 1.2] {
-    way = direction(bearing + turn)
-    cost =
-      turn.abs() * 1.5 + @resistance(from + way.scale(13)) + @resistance(from + way.scale(26)) / 2.0
-    if cost < least {
-      least = cost
-      best = bearing + turn
+  bearing += uniform(edit @rng, -0.22, 0.22)
+  length = uniform(edit @rng, 3, 13)
+  jag = uniform(edit @rng, -0.65, 0.65)
+  turn = if direction(bearing).cross(from) < 0.0 { 0.4 } else { -0.4 }
+  for _ in 0..16 {
+    to = snapped(from + direction(bearing + jag).scale(length))
+    if @mask.depth(to) < 0.98 { return to }
+    bearing += turn
+  }
+
+  panic("a full turn passes the way to the middle")
+}
+
+// Marks the wax around a point as cracked, less so farther away.
+fn Field.crowd(edit self, point: Point) {
+  for down in -2..=2 {
+    for across in -2..=2 {
+      offset = at(F64(across), F64(down))
+      @crowding[cell(point + offset.scale(cell_size))] += 0.5 / (1.0 + offset.length_squared())
     }
   }
-
-  bearing = best + uniform(edit @rng, -0.12, 0.12)
-  length = uniform(edit @rng, 4, 11)
-  to = snapped(from + direction(bearing + uniform(edit @rng, -0.6, 0.6)).scale(length))
-  if @mask.depth(to) < 0.98 { return to }
-
-  bearing = inward(from) + uniform(edit @rng, -0.6, 0.6)
-  snapped(from + direction(inward(from)).scale(length))
 }
 
-fn Field.resistance(self, point: Point) -> F64 {
-  rim = max(0.0, @mask.depth(point) - 0.9) * 30.0
-  features = max(0.0, 1.15 - @mask.clearance(point)) * 40.0
-  rim + features + min(@crowding[cell(point)], 3.0) * 0.6
+// A course is bad if it meets other cracks, crosses the eyes or the mouth, hugs the rim or doubles
+// back. A trunk keeps well clear of the rim, so that its boughs have room on both sides.
+fn Field.resistance(self, course: [Edge]) -> F64 {
+  margin = if course[0].order == :trunk { 0.6 } else { 0.9 }
+  obstacles = course.sum(edge => {
+    features = max(0.0, 1.05 - @mask.clearance(edge.to))
+    rim = max(0.0, @mask.depth(edge.to) - margin)
+    @crowding[cell(edge.to)] + 25.0 * features + 10.0 * rim
+  })
+
+  obstacles - 0.1 * (course[course.size - 1].to - course[0].from).length()
 }
 
 fn cell(point: Point) -> Int {

@@ -26,7 +26,7 @@
   <path d="M-15 22Q-18-24 0-24T15 22" fill="none" stroke="#fff" stroke-width="5" opacity=".022"/>
   <path d="M0 42Q-14 8-11-7T11-7Q14 8 0 42" fill="#000" opacity=".055"/>
 </g>
-<path id="whorl" fill="none" stroke="#56603c" stroke-width=".8" stroke-linecap="round" opacity=".26" d="M0 4C-2 0-1-3 1-2S3 5 0 7-5 1-3-3 4-7 5-1 5 9 1 10M-3 10C-8 6-8-3-5-7S6-11 8-3 8 9 5 12M-4 13C-11 9-11-4-7-10S8-15 11-4M11 0Q11 9 8 13M-9 12C-14 6-14-6-9-13M-6-15C1-19 11-16 14-5M-3 16Q2 17 6 15"/>
+<path id="whorl" fill="none" stroke="#56603c" stroke-width=".8" stroke-linecap="round" opacity=".2" d="M0 4C-2 0-1-3 1-2S3 5 0 7-5 1-3-3 4-7 5-1 5 9 1 10M-3 10C-8 6-8-3-5-7S6-11 8-3 8 9 5 12M-4 13C-11 9-11-4-7-10S8-15 11-4M11 0Q11 9 8 13M-9 12C-14 6-14-6-9-13M-6-15C1-19 11-16 14-5M-3 16Q2 17 6 15"/>
 <radialGradient id="eyeball" cx=".45" cy=".6" r=".6">
   <stop offset=".45" stop-color="#f3f0cf"/>
   <stop offset="1" stop-color="#8f9468"/>
