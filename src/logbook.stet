@@ -45,8 +45,8 @@ fn parse_mention(line: Str) -> Mention {
   (stamp, rest) = first_field(line)
   date = parse_date(stamp.trim_chars("\"")) else fail Mistake.bad_date
   (second, after_second) = first_field(rest)
-  has_time = is_clock_time(second.trim_chars("\"")) and not after_second.is_empty()
-  name = unquote(if has_time { after_second } else { rest })
+  has_time = is_clock_time(unquote(second).trim_suffix("\"")) and not after_second.is_empty()
+  name = unicode.words(unquote(if has_time { after_second } else { rest })).join(" ")
   if name.is_empty() { fail Mistake.no_name }
   Mention { day: date.day_number(), name }
 }
@@ -66,8 +66,10 @@ fn parse_date(stamp: Str) -> Date? {
 
 // Only a time's shape matters, since it's thrown away.
 fn is_clock_time(field: Str) -> Bool {
-  field.bytes is ['0'..='2', '0'..='9', ':', '0'..='5', '0'..='9', ..]
-    and field.bytes.all(byte => byte.is_digit() or ":.+-Z".has(byte))
+  (hour, some(rest)) = field.cut(':') else return false
+  hour.bytes is ['0'..='9'] | ['0'..='2', '0'..='9']
+    and rest.bytes is ['0'..='5', '0'..='9', ..]
+    and rest.bytes.all(byte => byte.is_digit() or ":.+-Z".has(byte))
 }
 
 // Removes the quotes that a spreadsheet puts around a cell, and any space around the text.
@@ -106,8 +108,14 @@ pub fn Logbook.last_day(self) -> DayNumber {
 pub fn Logbook.text(self) -> Text {
   var lines = List<Text>()
   for subject in @subjects {
-    for day in subject.days { lines.push("{Date.from_day_number(day)} {subject.name}\n") }
+    name = quoted_if_needed(subject.name)
+    for day in subject.days { lines.push("{Date.from_day_number(day)} {name}\n") }
   }
 
   lines.sorted().join("")
+}
+
+fn quoted_if_needed(name: Str) -> Text {
+  reread = parse_mention("1970-01-01 {name}").name catch _ { "" }
+  if reread == name { name } else { "\"{name.replace("\"", "\"\"")}\"" }
 }

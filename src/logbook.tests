@@ -45,3 +45,18 @@ test "damaged input is read or refused, without a panic" (position: u8, damage: 
   at = Int(position) % source.size
   _ = parse("{source[..at]}{damage}{source[at..]}") catch _ { return }
 }
+
+test "stray spaces and a short hour don't split a name in two" {
+  expect reread("2026-01-02 9:30 Ann \t Lee\n2026-01-03 Ann Lee")
+    == "2026-01-02 Ann Lee\n2026-01-03 Ann Lee\n"
+}
+
+test "a name that looks like a time or a separator is kept by its quotes" {
+  line = each(`2026-01-02 "10:15 train"`, `2026-01-02 ", and so on"`, `2026-01-02 """Bo"""`)
+  expect reread(line) == "{line}\n"
+}
+
+test "a printed log reads back as itself" (name: Text) {
+  log = parse("2026-01-02 {name}") catch _ { return }
+  expect parse(log.text()) == log
+}
