@@ -1,10 +1,7 @@
 # Notes
 
 ## Open questions about the spec
-- **How long is a "long silence"?** The spec doesn't say. It's 14 days without a mention, for every name alike, and `--silence` changes it.
-- **When does the story end?** On the log's last date, and not today, so the same log always makes the same poster.
-- **What happens when a second bath meets a stained crack?** It dyes only the stretch that has opened since, so colours sit side by side and never mix or hide each other.
-- **Does "farther" compare cracks on different faces?** It's taken to. The whole poster shares one scale.
+None.
 
 ## Rules that must always hold
 1. Every crack stands for a real gap: I never mentioned that name on any day of it.
@@ -16,13 +13,16 @@
 7. The key gives the true dates of each face's longest silence.
 
 ## Other rules
+- A long silence is 14 days without a mention, for every name alike, and `--silence` changes it.
+- The story ends on the log's last date, and not today.
+- A second bath dyes only the stretch of a crack that has opened since, so colours sit side by side and never mix or hide each other.
 - A silence is the days strictly between two mentions, or from the day after the last mention to the log's last date. The time before a name's first mention isn't one.
 - A crack opens on its 14th silent day, or the day that `--silence` gives, and lies open through its last. A bath that ended before it opened leaves no stain.
 - A tie for a month goes to the name that was mentioned latest in it. On the same day, it goes to the face that comes later on the poster.
 - The log's last month is judged by its mentions so far. Adding more in that month can change its colour, and so its stains' colour.
 - A month with no mentions is clear water. What it leaves bare takes the next dye, or stays grey if the crack is sealed first.
 - A name can dye its own crack, if it dominated a month in which that lay open.
-- The scale is set by the poster's longest gap, or by 12 times `--silence` if that's more. So lengths can't be compared between posters.
+- A poster has one scale, set by its longest gap, or by 12 times `--silence` if that's more. So lengths can't be compared between posters.
 - Of equally long silences, the key gives the latest.
 - An open eye has the colour of the dye that holds most days of the face's worst fracture, or the face's own colour if that has no stain.
 - Names that differ only in case or spacing are one name, spelled as on its first day. Everything after the date and time is the name, even a third CSV column. Quotes keep a name such as "10:15 train" whole.
