@@ -60,3 +60,8 @@ test "a printed log reads back as itself" (name: Text) {
   log = parse("2026-01-02 {name}") catch _ { return }
   expect parse(log.text()) == log
 }
+
+test "a quote mark inside a quoted name doesn't close a time's cell" {
+  line = `2026-01-02 "10:15"" single"`
+  expect reread(line) == "{line}\n"
+}
