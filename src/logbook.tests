@@ -65,3 +65,23 @@ test "a quote mark inside a quoted name doesn't close a time's cell" {
   line = `2026-01-02 "10:15"" single"`
   expect reread(line) == "{line}\n"
 }
+
+// These mean something to the reader, so names that are built from them are the hard ones.
+const pieces: List<Text> = ["9:30", "7", "pm", "UTC", "+0100", "\"", " ", ",", "Ann"]
+
+fn names_of_up_to(piece_count: Size) -> List<Text> {
+  var names = copy pieces
+  for _ in 1..piece_count {
+    names = pieces + names.flat_map(name => pieces.map(piece => name + piece))
+  }
+
+  // A name that has been read has no stray spaces.
+  names.filter(name => name.trim() == name and not name.contains("  "))
+}
+
+test "a printed log reads back as the same mentions, however like a time a name is" {
+  for name in names_of_up_to(5) {
+    log = gather([Mention { day: 0, name }])
+    expect parse(log.text()) == log
+  }
+}
