@@ -11,6 +11,7 @@ None.
 5. A bath's dye enters the cracks that lay open during it, and no others.
 6. Coming back to a name seals its crack, and never removes a stain.
 7. The key gives the true dates of each face's longest silence.
+8. A printed log reads back as the same mentions.
 
 ## Other rules
 - A long silence is 14 days without a mention, for every name alike, and `--silence` changes it.

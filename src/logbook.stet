@@ -45,7 +45,7 @@ fn parse_mention(line: Str) -> Mention {
   (stamp, rest) = first_field(line)
   date = parse_date(stamp.trim_chars("\"")) else fail Mistake.bad_date
   (second, after_second) = first_field(rest)
-  has_time = is_clock_time(unquote(second).trim_suffix("\"")) and not after_second.is_empty()
+  has_time = is_time_cell(second) and not after_second.is_empty()
   name = unicode.words(unquote(if has_time { after_second } else { rest })).join(" ")
   if name.is_empty() { fail Mistake.no_name }
   Mention { day: date.day_number(), name }
@@ -62,6 +62,13 @@ fn parse_date(stamp: Str) -> Date? {
   (date, clock) = stamp.cut('T')
   if clock is some(time_of_day) and not is_clock_time(time_of_day) { return none }
   Date.parse(date)
+}
+
+// A time may have quotes of its own, or end the date's. A doubled quote is part of a name.
+fn is_time_cell(field: Str) -> Bool {
+  cell = unicode.trim(field)
+  inside = cell.strip_suffix("\"") else return is_clock_time(cell)
+  is_clock_time(unicode.trim(inside.trim_prefix("\"")))
 }
 
 // Only a time's shape matters, since it's thrown away.
