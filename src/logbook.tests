@@ -85,3 +85,53 @@ test "a printed log reads back as the same mentions, however like a time a name 
     expect parse(log.text()) == log
   }
 }
+
+test "a zone after a time is ignored, and the date stays as written" {
+  expect reread("2026-03-22 09:30:00 +0000 Ann") == "2026-03-22 Ann\n"
+  expect reread("2026-03-29 00:10:00 +0100 Ann") == "2026-03-29 Ann\n"
+  expect reread("2026-03-31 23:50 -08:00 Ann") == "2026-03-31 Ann\n"
+  expect reread("2026-04-05 09:30 UTC Ann") == "2026-04-05 Ann\n"
+  expect reread("2026-04-06 9:30 pm GMT Ann") == "2026-04-06 Ann\n"
+  expect reread("2026-04-07T09:30:00 Z Ann") == "2026-04-07 Ann\n"
+}
+
+test "am and pm are ignored in any case, after any spaces" {
+  expect reread("2026-03-01 9:30am New job") == "2026-03-01 New job\n"
+  expect reread("2026-03-02 12 P.M. New job") == "2026-03-02 New job\n"
+  expect reread("2026-03-03 09:30:15 p.m. New job") == "2026-03-03 New job\n"
+  expect reread("2026-03-04 9:30\u{202f}PM New job") == "2026-03-04 New job\n"
+  expect reread("2026-03-05 11\u{a0}am New job") == "2026-03-05 New job\n"
+}
+
+test "a time may be a spreadsheet's cell, alone or with its date" {
+  rows = [
+    "date,name",
+    "2026-03-01 9:30 PM,Ann",
+    `"2026-03-02 9:30 PM","Ann"`,
+    `2026-03-03,"9:30 PM",Ann`,
+    "2026-03-04;7pm;Ann",
+    "2026-03-05\t09:30:00 +0100\tAnn",
+    "",
+  ]
+  expect reread(rows.join("\r\n"))
+    == "2026-03-01 Ann\n2026-03-02 Ann\n2026-03-03 Ann\n2026-03-04 Ann\n2026-03-05 Ann\n"
+}
+
+test "a name that only resembles part of a time stays whole" {
+  expect reread("2026-03-01 9:30 Amy") == "2026-03-01 Amy\n"
+  expect reread("2026-03-02 PM briefing") == "2026-03-02 PM briefing\n"
+  expect reread("2026-03-03 7 Wonders") == "2026-03-03 7 Wonders\n"
+  expect reread("2026-03-04 3 Amigos") == "2026-03-04 3 Amigos\n"
+  expect reread("2026-03-05 09:30 +447700900123") == "2026-03-05 +447700900123\n"
+  expect reread("2026-03-06 09:30 CET Ann") == "2026-03-06 CET Ann\n"
+  expect reread("2026-03-07 09:30 Zoe") == "2026-03-07 Zoe\n"
+  expect reread("2026-03-08 UTC meeting") == "2026-03-08 UTC meeting\n"
+}
+
+test "quotes and commas end a time, and a time alone is the name" {
+  expect reread(`2026-03-01 "7pm club"`) == "2026-03-01 \"7pm club\"\n"
+  expect reread(`2026-03-02 9:30 "PM briefing"`) == "2026-03-02 PM briefing\n"
+  expect reread("2026-03-03,9:30,PM briefing") == "2026-03-03 PM briefing\n"
+  expect reread("2026-03-04 9:30 PM") == "2026-03-04 9:30 PM\n"
+  expect reread(`2026-03-05 8 pm "7pm club"`) == "2026-03-05 \"7pm club\"\n"
+}

@@ -62,3 +62,19 @@ test "a refused run says why, and leaves the files alone" with scenarios {
 test "whatever fails, a saved poster is the old one or the new one" with scenarios {
   with_tool(() => check_all_or_nothing("calls -o old.svg"))
 }
+
+test "a friend who is called at any time of day has one sleeping face" with scenarios {
+  with_tool(() => {
+    log = """
+      2026-03-01 9:30 AM Ann
+      2026-03-08 7:15 PM Ann
+      2026-03-15 7pm Ann
+      2026-03-22 7:15 PM Ann
+      """
+    untimed = "2026-03-01 Ann\n2026-03-08 Ann\n2026-03-15 Ann\n2026-03-22 Ann\n"
+    expect run_command("- --print-log", input: log) == CommandResult { stdout: untimed }
+    poster = run_command("-", input: log)
+    expect poster == run_command("-", input: untimed)
+    expect poster.stdout.count(">never cracked</text>") == 1
+  })
+}
