@@ -135,3 +135,72 @@ test "quotes and commas end a time, and a time alone is the name" {
   expect reread("2026-03-04 9:30 PM") == "2026-03-04 9:30 PM\n"
   expect reread(`2026-03-05 8 pm "7pm club"`) == "2026-03-05 \"7pm club\"\n"
 }
+
+// Every way of putting a time together, from a few of each part.
+fn sample_times() -> List<Text> {
+  clocks: List<Text> = ["0:00", "9:30", "23:59:60", "12:00:00.5Z", "00:10-08:00"]
+  var times = copy clocks
+  for start in clocks + ["1", "07", "10", "12"] {
+    for gap in ["", " ", "\u{a0}", "\u{202f}", " \u{a0} "] {
+      for half in ["am", "PM", "A.m.", "p.M."] { times.push("{start}{gap}{half}") }
+    }
+  }
+
+  zones: List<Text> = ["", " Z", " UTC", " GMT", " +1400", " -0000", " +05:30", " -08:00"]
+  times.flat_map(clock => zones.map(zone => clock + zone))
+}
+
+// Every place that a time can have before a name.
+fn lines_with(clock: Str, name: Str) -> List<Text> {
+  [
+    "2026-03-01 {clock} {name}",
+    "2026-03-01  {clock} , {name}",
+    "2026-03-01T{clock} {name}",
+    "2026-03-01,{clock},{name}",
+    "2026-03-01;{clock};{name}",
+    "2026-03-01\t{clock}\t{name}",
+    "2026-03-01,\"{clock}\",{name}",
+    "2026-03-01 \"{clock}\" {name}",
+    "\"2026-03-01 {clock}\",{name}",
+    "\"2026-03-01T{clock}\";{name}",
+    "\"2026-03-01\",\"{clock}\",{name}",
+  ]
+}
+
+test "no time changes a mention's day or whose it is" {
+  name = each(
+    "Ann",
+    "Amy",
+    "pm's office",
+    "Zoe",
+    "GMT+1",
+    "+01000",
+    "7 Wonders",
+    "CET Ann",
+    `"PM"`,
+    `"UTC meeting"`,
+    `"7pm club"`,
+    `"9:30 PM"`,
+    `"7pm"" club"`,
+  )
+  untimed = parse("2026-03-01 {name}")
+  for clock in sample_times() {
+    for line in lines_with(clock, name) { expect (line, parse(line)) == (line, untimed) }
+  }
+}
+
+test "any time with nothing after it is the name" {
+  for clock in sample_times() {
+    name = unicode.words(clock).join(" ")
+    expect parse("2026-03-01 {clock}").subjects[0].name == name
+    expect parse("2026-03-01,\"{clock}\"").subjects[0].name == name
+  }
+}
+
+test "after any time, a comma, semicolon or tab keeps the name whole" {
+  separator = each(",", ";", "\t", ", ", " \t")
+  name = each("PM briefing", "UTC meeting", "+0100")
+  for clock in sample_times() {
+    expect parse("2026-03-01 {clock}{separator}{name}").subjects[0].name == name
+  }
+}
