@@ -1,7 +1,8 @@
 # Notes
 
 ## Open questions about the spec
-None.
+- **Is a time that a `T` joins to its date the name, if nothing follows?** It's taken not to be. `2026-03-01T09:30 PM` is refused for having no name, as `2026-03-01T09:30` is.
+- **Does a no-break space end a time, as well as come inside one?** It's taken to, so one between `9:30` and `Ann` gives Ann.
 
 ## Rules that must always hold
 1. Every crack stands for a real gap: I never mentioned that name on any day of it.
@@ -12,6 +13,7 @@ None.
 6. Coming back to a name seals its crack, and never removes a stain.
 7. The key gives the true dates of each face's longest silence.
 8. A printed log reads back as the same mentions.
+9. A time in one of README.md's forms never changes a mention's day or whose it is. Only an unquoted name that begins like part of a time can be misread.
 
 ## Other rules
 - A long silence is 14 days without a mention, for every name alike, and `--silence` changes it.
@@ -26,7 +28,9 @@ None.
 - A poster has one scale, set by its longest gap, or by 12 times `--silence` if that's more. So lengths can't be compared between posters.
 - Of equally long silences, the key gives the latest.
 - An open eye has the colour of the dye that holds most days of the face's worst fracture, or the face's own colour if that has no stain.
-- Names that differ only in case or spacing are one name, spelled as on its first day. Everything after the date and time is the name, even a third CSV column. Quotes keep a name such as "10:15 train" whole.
+- Names that differ only in case or spacing are one name, spelled as on its first day. Everything after the date and time is the name, even a third CSV column.
+- A zone counts only in capitals, and a bare hour may have a leading zero, as in `07pm`.
+- A date with a `T` and a time may be followed by a second time, such as a spreadsheet's own column. That's ignored too, so a name such as "7pm club" needs its quotes there as well.
 - Faces are in the order of their first mentions. A long name is cut short in print, and given in full when you point at its face.
 - Every mention counts as a coat, even twice in a day. Only the top 28 show their thumbprints, and the rim gains a layer each time the coats double, up to 8.
 - The same log, options and seed always make the same poster. The default seed is 1.

@@ -14,6 +14,13 @@ Open the poster in a browser, or anything else that draws SVG filters. In a brow
 
 A log has one mention on each line, in any order: a date such as `2026-03-04`, then a space, tab, comma or semicolon, and then the name. A time after the date is ignored, as are blank lines, `#` comments and a heading such as `date,name`. So a two-column CSV file works.
 
+A time can have these forms, and the date stays as written whatever the zone:
+- A clock time, such as `9:30`, `09:30:15.5Z` or `09:30-08:00`. A `T` may join it to the date.
+- A clock time or an hour from 1 to 12, and then `am`, `pm`, `a.m.` or `p.m.` in any case, such as `7pm` or `9:30 P.M.`. Any spaces may come between, even no-break and narrow ones.
+- Either of those, then a space and one zone: `Z`, `UTC`, `GMT`, or a sign and four digits, such as `+0100` or `-08:00`. Other zones can't be told from a name and stay in it, so `09:30 CET Ann` is "CET Ann".
+
+An `am`, `pm` or zone must end its word, so `9:30 Amy` is Amy. A comma, semicolon or tab ends the time, so `9:30,PM briefing` is "PM briefing". The time may be quoted as a spreadsheet's cell, alone or with its date, and a time with nothing after it is the name. Put quotes around a name that begins like part of a time, such as `"7pm club"`, to keep it whole. `--print-log` shows how a log was read.
+
 It exits with 1 for a bad line or an empty log, with 2 for a bad option or a log that can't be read, and with 3 if the poster can't be written.
 
 ## Reading the poster
@@ -31,7 +38,7 @@ It exits with 1 for a bad line or an empty log, with 2 for a bad option or a log
 - The baths chosen for a crack are exactly those during which it lay open. While those baths stand, sealing or lengthening the crack loses none of them.
 - The fracture chosen for the key is one of the face's longest.
 
-**Only tested:** reading the log, sorting mentions into names and months, dividing a crack among its dyes, and all of the drawing, including that the drawn cracks keep the order of their reaches and stay on their faces. test/measure.py measures the cracks in finished posters, and compares them, their stains, the baths and the key with a day-by-day model. How the poster looks was judged by eye, in Chromium alone.
+**Only tested:** reading the log, sorting mentions into names and months, dividing a crack among its dyes, and all of the drawing, including that the drawn cracks keep the order of their reaches and stay on their faces. Combinations of the time forms are tried in each layout of a line, and awkward names are printed and read back. test/measure.py measures the cracks in finished posters, and compares them, their stains, the baths and the key with a day-by-day model. How the poster looks was judged by eye, in Chromium alone.
 
 **Checked at run time,** where not proved: indexes, arithmetic, and that days and baths are in order.
 

@@ -1,6 +1,7 @@
 // Reads a dated log, which has a line such as `2026-03-04 Ann` for each mention.
 import time { Date, DayNumber }
 import unicode
+import ./time_of_day
 
 // Everything that the log says about one name. A day is listed once for each mention.
 pub data Subject { name: Text, days: MentionDays }
@@ -42,11 +43,16 @@ pub fn parse(source: [u8]) -> Logbook {
 fn is_heading(line: Str) -> Bool { unquote(first_field(line).0).equals_no_case_ascii("date") }
 
 fn parse_mention(line: Str) -> Mention {
-  (stamp, rest) = first_field(line)
-  date = parse_date(stamp.trim_chars("\"")) else fail Mistake.bad_date
-  (second, after_second) = first_field(rest)
-  has_time = is_time_cell(second) and not after_second.is_empty()
-  name = unicode.words(unquote(if has_time { after_second } else { rest })).join(" ")
+  (date, rest) = split_date(line) else fail Mistake.bad_date
+
+  // A time with nothing after it is the name.
+  cell = if time_of_day.skip_cell(rest) is some(after) and not after.is_empty() {
+    after
+  } else {
+    rest
+  }
+
+  name = unicode.words(unquote(cell)).join(" ")
   if name.is_empty() { fail Mistake.no_name }
   Mention { day: date.day_number(), name }
 }
@@ -58,25 +64,12 @@ fn first_field(line: Str) -> (Str, Str) {
 }
 
 // Reads 2026-03-04, or the date of 2026-03-04T09:30:00Z as it's written, whatever its time zone.
-fn parse_date(stamp: Str) -> Date? {
-  (date, clock) = stamp.cut('T')
-  if clock is some(time_of_day) and not is_clock_time(time_of_day) { return none }
-  Date.parse(date)
-}
-
-// A time may have quotes of its own, or end the date's. A doubled quote is part of a name.
-fn is_time_cell(field: Str) -> Bool {
-  cell = unicode.trim(field)
-  inside = cell.strip_suffix("\"") else return is_clock_time(cell)
-  is_clock_time(unicode.trim(inside.trim_prefix("\"")))
-}
-
-// Only a time's shape matters, since it's thrown away.
-fn is_clock_time(field: Str) -> Bool {
-  (hour, some(rest)) = field.cut(':') else return false
-  hour.bytes is ['0'..='9'] | ['0'..='2', '0'..='9']
-    and rest.bytes is ['0'..='5', '0'..='9', ..]
-    and rest.bytes.all(byte => byte.is_digit() or ":.+-Z".has(byte))
+// Returns it with the fields that follow.
+fn split_date(line: Str) -> (Date, Str)? {
+  (stamp, rest) = first_field(line)
+  at = stamp.find('T') else return (try Date.parse(stamp.trim_chars("\"")), rest)
+  date = try Date.parse(stamp[..at].trim_start_chars("\""))
+  (date, try time_of_day.skip_joined(line[at + 1..]))
 }
 
 // Removes the quotes that a spreadsheet puts around a cell, and any space around the text.

@@ -204,3 +204,53 @@ test "after any time, a comma, semicolon or tab keeps the name whole" {
     expect parse("2026-03-01 {clock}{separator}{name}").subjects[0].name == name
   }
 }
+
+fn name_after_date(text: Str) -> Text { parse("2026-03-01 {text}").subjects[0].name }
+
+test "what is nearly a time stays in the name" {
+  name = each(
+    "0 am Ann",
+    "00am Ann",
+    "13pm Ann",
+    "007 pm Ann",
+    "7 UTC Ann",
+    "7,pm Ann",
+    "9:30pmZ Ann",
+    "9:30UTC Ann",
+    "9:60 pm Ann",
+    `9:30"" Ann`,
+  )
+  expect name_after_date(name) == name
+}
+
+test "what is nearly am, pm or a zone stays in the name" {
+  name = each(
+    "a.m Ann",
+    "pm. Ann",
+    "utc Ann",
+    "z Ann",
+    "+100 Ann",
+    "+1:00 Ann",
+    "+01o0 Ann",
+    "0100 Ann",
+    `Z"L Ann`,
+  )
+  expect name_after_date("9:30 {name}") == name
+}
+
+test name_after_date {
+  "9:30 am pm Ann"            => "pm Ann"
+  "9:30 UTC pm Ann"           => "pm Ann"
+  "9:30 +0100 UTC Ann"        => "UTC Ann"
+  "9:30 7pm club"             => "7pm club"
+  "9:30\u{a0}Ann"             => "Ann"
+  "7\u{a0}pm\u{a0}Z\u{a0}Ann" => "Ann"
+  `" 7pm ",Ann`               => "Ann"
+}
+
+test "a time that is joined to its date is never the name" {
+  clock = each("09:30", "09:30 PM", "09:30 UTC")
+  expect parse("2026-03-01T{clock}") fails BadLine { number: 1, mistake: :no_name }
+}
+
+expect reread(`"""2026-03-01T09:30""",Ann`) == "2026-03-01 Ann\n"  // It was exported twice.
