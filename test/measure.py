@@ -8,6 +8,7 @@ import subprocess
 import xml.etree.ElementTree as ElementTree
 from collections import Counter
 from datetime import date, timedelta
+from itertools import combinations
 
 SVG = "{http://www.w3.org/2000/svg}"
 BARE_CLOTH = "#4a4c40"
@@ -62,16 +63,29 @@ def dated(days, sealed):
     return f"{start}{last.day} {last:%b} {last.year} · {count}, {'sealed' if sealed else 'still open'}"
 
 
-def check_baths(poster, mentions, colors):
+def winner(mentions, when, order):
+    """The most mentions take the month, then the latest mention, and then the later face."""
+    def standing(name):
+        days = [day for day, who in mentions if who == name and month(day) == when]
+        return len(days), max(days, default=date.min), order.index(name)
+
+    return max(order, key=standing)
+
+
+def check_baths(poster, mentions, order, colors):
     """Returns each month's dye."""
     dyes = {}
     for bath in groups(poster, "bath"):
         when, name = title(bath).split(": ", 1)
         counts = Counter(who for day, who in mentions if month(day) == when)
         assert counts[name] == max(counts.values()), (when, name, counts)
+        assert name == winner(mentions, when, order), (when, name, counts)
         dyes[when] = next(bath.iter(SVG + "path")).get("fill")
         assert dyes[when] == colors[name], when
-    assert set(dyes) == {month(day) for day, _ in mentions}
+    assert list(dyes) == sorted({month(day) for day, _ in mentions})
+
+    tides = poster.find(SVG + "g[@filter='url(#tide)']")
+    assert [tide.get("fill") for tide in tides] == list(dyes.values())
     return dyes
 
 
@@ -90,10 +104,11 @@ def check(mentions, patience):
     poster = ElementTree.fromstring(run("-", "--silence", str(patience), log=log))
     faces = {title(face): face for face in groups(poster, "face")}
     key = {entry.find(SVG + "text").text: entry for entry in groups(poster, "entry")}
-    assert set(faces) == set(key) == {name for _, name in mentions}
+    order = list(dict.fromkeys(name for _, name in sorted(mentions)))
+    assert list(faces) == list(key) == order
     colors = {name: entry.find(SVG + "circle").get("fill") for name, entry in key.items()}
     assert len(set(colors.values())) == len(colors)
-    dyes = check_baths(poster, mentions, colors)
+    dyes = check_baths(poster, mentions, order, colors)
 
     measured, end = [], max(day for day, _ in mentions)
     for name, face in faces.items():
@@ -125,6 +140,13 @@ for _ in range(80):
     span = rng.choice([1, 40, 200, 900])
     days = [date(2023, 12, 1) + timedelta(rng.randrange(span)) for _ in range(rng.randint(1, 70))]
     check([(day, rng.choice(names)) for day in days], rng.choice([1, 5, 14, 45]))
+
+# Every way for three names to share a month's first and last days, most of which are ties.
+places = [(date(2024, 2, day), name) for day in (1, 29) for name in ("Ann", "Bo", "Cy")]
+faces_out_of_alphabet = [(date(2024, 1, 30), "Cy"), (date(2024, 1, 31), "Ann")]
+for count in range(1, len(places) + 1):
+    for chosen in combinations(places, count):
+        check(faces_out_of_alphabet + list(chosen), 14)
 
 # One day still tells two cracks apart when both last for a thousand years.
 check([(date(1000, 1, 1), "Ann"), (date(1000, 1, 2), "Bo"), (date(2000, 1, 1), "Cy")], 14)
