@@ -27,7 +27,7 @@
 - A name can dye its own crack, if it dominated a month in which that lay open.
 - A poster has one scale, set by its longest gap, or by 12 times `--silence` if that's more. So lengths can't be compared between posters.
 - Of equally long silences, the key gives the latest.
-- An open eye has the colour of the dye that holds most days of the face's worst fracture, or the face's own colour if that has no stain.
+- An open eye has the colour of the dye that holds most days of the face's worst fracture, or the face's own colour if that has no stain. Of dyes that hold equally many, it has the earliest.
 - Names that differ only in case or spacing are one name, spelled as on its first day. Everything after the date and time is the name, even a third CSV column.
 - A zone counts only in capitals, and a bare hour may have a leading zero, as in `07pm`.
 - A date with a `T` and a time may be followed by a second time, such as a spreadsheet's own column. That's ignored too, so a name such as "7pm club" needs its quotes there as well.

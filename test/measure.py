@@ -8,7 +8,7 @@ import subprocess
 import xml.etree.ElementTree as ElementTree
 from collections import Counter
 from datetime import date, timedelta
-from itertools import combinations
+from itertools import accumulate, combinations
 
 SVG = "{http://www.w3.org/2000/svg}"
 BARE_CLOTH = "#4a4c40"
@@ -27,15 +27,23 @@ def title(element):
     return element.find(SVG + "title").text
 
 
-def length(element):
-    total, pen = 0, None
+def draw(mentions, patience):
+    log = "".join(f"{day} {name}\n" for day, name in mentions)
+    return ElementTree.fromstring(run("-", "--silence", str(patience), log=log))
+
+
+def lines(element):
+    pen = None
     for path in element.iter(SVG + "path"):
         for command, x, y in re.findall(r"([ML])([^ ]+) ([^ML]+)", path.get("d")):
             point = (float(x), float(y))
             if command == "L":
-                total += math.dist(pen, point)
+                yield pen, point
             pen = point
-    return total
+
+
+def length(element):
+    return sum(math.dist(*line) for line in lines(element))
 
 
 def month(day):
@@ -89,19 +97,59 @@ def check_baths(poster, mentions, order, colors):
     return dyes
 
 
-def check_stains(crack, open_days, dyes):
-    months = sorted({month(day) for day in open_days})
-    expected = [dyes[each] for each in months if each in dyes]
-    if months[-1] not in dyes:
-        expected.append(BARE_CLOTH)
+def stains(silent_days, patience, dyes):
+    """Dips a crack day by day. Returns each stain's colour, and the days of silence at its end."""
+    ends = {}
+    for count, day in enumerate(silent_days, 1):
+        if count >= patience and month(day) in dyes:
+            ends[month(day)] = count
+    found = [(dyes[when], count) for when, count in ends.items()]
+    if len(silent_days) not in ends.values():
+        found.append((BARE_CLOTH, len(silent_days)))
+    return found
+
+
+def check_stains(crack, expected):
+    """Returns each stain's days of silence, with the length of the crack up to its end."""
     stretches = crack.findall(SVG + "g")
-    assert [stretch.get("stroke") for stretch in stretches] == expected, title(crack)
+    assert [stretch.get("stroke") for stretch in stretches] == [color for color, _ in expected], title(crack)
     assert all(length(stretch) > 0 for stretch in stretches), title(crack)
+    check_grows_from_root(crack)
+    return zip((days for _, days in expected), accumulate(map(length, stretches)))
+
+
+def check_grows_from_root(crack):
+    """A crack has one root, in its first stain, and each line starts where it had got to by then."""
+    roots, reached = [], set()
+    for place, stretch in enumerate(crack.findall(SVG + "g")):
+        reached.update(end for _, end in lines(stretch))
+        roots += {(place, start) for start, _ in lines(stretch) if start not in reached}
+    assert [place for place, _ in roots] == [0], title(crack)
+
+
+def check_stain_ends(ends, last_day, patience):
+    """A stain ends where its crack had got to. So a second poster, on the same scale, has a face
+    whose whole crack took that many days, and the two have to be equally long."""
+    counts = {0} | {days for days, _ in ends}
+    rulers = draw([(last_day - timedelta(days), f"ruler {days}") for days in counts], patience)
+    lengths = {title(face): sum(map(length, groups(face, "crack"))) for face in groups(rulers, "face")}
+    for days, measured in ends:
+        # A day adds at least 1e-4 on any scale, and points are rounded to 1e-6.
+        assert abs(measured - lengths[f"ruler {days}"]) < 5e-5, (days, measured)
+
+
+def iris(cracked, own_color):
+    """The dye that holds most days of a crack, and of several, the one that came first."""
+    held, done = Counter(), 0
+    for color, days in cracked:
+        if color != BARE_CLOTH:
+            held[color] += days - done
+        done = days
+    return max(held, key=held.get, default=own_color)
 
 
 def check(mentions, patience):
-    log = "".join(f"{day} {name}\n" for day, name in mentions)
-    poster = ElementTree.fromstring(run("-", "--silence", str(patience), log=log))
+    poster = draw(mentions, patience)
     faces = {title(face): face for face in groups(poster, "face")}
     key = {entry.find(SVG + "text").text: entry for entry in groups(poster, "entry")}
     order = list(dict.fromkeys(name for _, name in sorted(mentions)))
@@ -110,7 +158,7 @@ def check(mentions, patience):
     assert len(set(colors.values())) == len(colors)
     dyes = check_baths(poster, mentions, order, colors)
 
-    measured, end = [], max(day for day, _ in mentions)
+    measured, stain_ends, end = [], [], max(day for day, _ in mentions)
     for name, face in faces.items():
         gaps = silences({day for day, who in mentions if who == name}, end, patience)
         cracks = groups(face, "crack")
@@ -118,13 +166,18 @@ def check(mentions, patience):
         for days, sealed in gaps:
             [layer] = groups(face, "sealed" if sealed else "open")
             [crack] = [each for each in layer if title(each) == dated(days, sealed)]
-            check_stains(crack, days[patience - 1:], dyes)
+            stain_ends += check_stains(crack, stains(days, patience, dyes))
             measured.append((len(days), length(crack)))
 
         mood = "asleep" if not gaps else "mended" if gaps[-1][1] else "staring"
-        assert groups(face, mood), name
+        [features] = groups(face, mood)
         worst = max(reversed(gaps), key=lambda gap: len(gap[0]), default=None)
         assert key[name].findall(SVG + "text")[1].text == (dated(*worst) if worst else "never cracked")
+        if worst:
+            color = iris(stains(worst[0], patience, dyes), colors[name])
+            assert [part.get("fill") for part in features.iter()].count(color) == 2, name
+
+    check_stain_ends(stain_ends, end, patience)
 
     measured.sort()
     for (days, run_length), (more_days, longer) in zip(measured, measured[1:]):
@@ -147,6 +200,10 @@ faces_out_of_alphabet = [(date(2024, 1, 30), "Cy"), (date(2024, 1, 31), "Ann")]
 for count in range(1, len(places) + 1):
     for chosen in combinations(places, count):
         check(faces_out_of_alphabet + list(chosen), 14)
+
+# Ann's crack meets only clear water, and Bo and Cy each hold 30 days of Di's.
+check([(date(2026, 1, 31), "Ann"), (date(2026, 3, 1), "Ann")], 14)
+check([(date(2026, 3, 31), "Di"), (date(2026, 4, 9), "Bo"), (date(2026, 5, 30), "Cy")], 14)
 
 # One day still tells two cracks apart when both last for a thousand years.
 check([(date(1000, 1, 1), "Ann"), (date(1000, 1, 2), "Bo"), (date(2000, 1, 1), "Cy")], 14)
