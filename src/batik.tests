@@ -42,3 +42,77 @@ test "later months never remove a stain" (early: List<(HalfYear, Name)>, late: L
     expect stains_of(after, face.name).first_items(had.size) == had
   }
 }
+
+// A stain as the drawing gets it: whose colour it has, and the day whose growth it ends at.
+data Stain { name: Text, end: Date }
+
+fn drawn_stains(batik: Batik, crack: Crack) -> List<Stain> {
+  stains.stretches(crack, batik.baths).filter_map(stretch => {
+    Stain {
+      name: batik.faces[try stretch.dye].name,
+      end: Date.from_day_number(crack.first + stretch.until - 1),
+    }
+  })
+}
+
+// Ann's crack opens on the 3rd of February, and Bo has March so far.
+const unfinished_march = "2026-01-20 Ann\n2026-02-27 Bo\n2026-03-01 Bo\n"
+
+fn stains_on_ann_after(more: Str) -> List<Text> {
+  batik = make(logbook.parse("{unfinished_march}{more}"), 14)
+  drawn_stains(batik, batik.faces[0].cracks[0]).map(stain => "{stain.name} to {stain.end}")
+}
+
+test "more mentions in the last month can lengthen its stain or change whose it is" {
+  february = "Bo to 2026-02-28"
+  expect stains_on_ann_after("") == [february, "Bo to 2026-03-01"]
+  expect stains_on_ann_after("2026-03-09 Bo") == [february, "Bo to 2026-03-09"]
+  expect stains_on_ann_after("2026-03-09 Cy") == [february, "Cy to 2026-03-09"]
+  expect stains_on_ann_after("2026-03-09 Bo\n2026-03-09 Ann") == [february, "Bo to 2026-03-08"]
+  expect stains_on_ann_after("2026-03-02 Ann") == [february, "Ann to 2026-03-01"]
+}
+
+test "a mention on the log's last date takes that day out of the silence, with any stain of its own" {
+  expect stains_on_ann_after("2026-03-01 Ann") == ["Bo to 2026-02-28"]
+
+  fortnight = "2026-01-01 Ann\n2026-01-15 Bo\n"
+  expect make(logbook.parse(fortnight), 14).faces[0].mood() == :staring
+  expect make(logbook.parse("{fortnight}2026-01-15 Ann"), 14).faces[0].mood() == :asleep
+}
+
+// Checks that each stain of `before` is in the same place in `after`. Only one from the last month
+// may have grown, or have the colour of a name that has since taken that month.
+fn expect_stains_kept(before: Batik, after: Batik) {
+  last_month = Date.from_day_number(before.last_day).year_month()
+  leader = after.faces[after.baths[before.baths.size - 1].dye].name
+  for id, face in before.faces {
+    expect after.faces[id].name == face.name
+    for at, crack in face.cracks {
+      later = after.faces[id].cracks[at]
+      expect later.first == crack.first
+      kept = drawn_stains(after, later)
+      for place, stain in drawn_stains(before, crack) {
+        if stain.end.year_month() < last_month {
+          expect kept[place] == stain
+        } else {
+          expect kept[place].name == leader and kept[place].end.year_month() == last_month
+          expect stain.end.day <= kept[place].end.day
+          expect not crack.is_sealed or kept[place].end == stain.end
+        }
+      }
+    }
+  }
+}
+
+type Wait = Int where 1 <= it <= 20
+type Diary = List<(Wait, Name, List<Name>)> where it.size <= 20
+
+test "a log that grows a day at a time never loses a stain" (diary: Diary, patience: Wait) {
+  var day = 0, mentions: List<Mention> = [Mention { day, name: "ann" }]
+  for (wait, first, others) in diary {
+    before = make(logbook.gather(mentions), patience)
+    day += wait
+    for name in [first] + others { mentions.push(Mention { day, name: name.name }) }
+    expect_stains_kept(before, make(logbook.gather(mentions), patience))
+  }
+}
