@@ -12,6 +12,8 @@ pub fn entering(crack: Crack, baths: Baths) -> List<Bath> {
     if was_open_during(crack, bath) { result.has(bath) }
   }
 
+  claim every i in 1..result.size { result[i - 1].last < result[i].first }
+
   start = baths.partition_point(bath => bath.last < crack.opened)
   stop = baths.partition_point(bath => bath.first <= crack.last)
   baths[start..stop]
@@ -35,6 +37,22 @@ pub data Stretch { dye: Size?, until: Days }
 
 // Divides a crack among its stains, from the root to the tip.
 pub fn stretches(crack: Crack, baths: Baths) -> List<Stretch> {
+  // Each bath that found the crack open leaves its stain.
+  claim every bath in baths {
+    if was_open_during(crack, bath) {
+      any stretch in result { is_stain(stretch, crack, bath) }
+    }
+  }
+
+  // Any other stretch is a bare tip, which opened in clear water.
+  claim every stretch in result {
+    (any bath in baths { is_stain(stretch, crack, bath) }) or is_bare_tip(stretch, crack, baths)
+  }
+
+  // The harm: no stain hides another or has no length, and the crack is drawn to its very end.
+  claim every i in 1..result.size { result[i - 1].until < result[i].until }
+  claim result.last()?.until == crack.last - crack.first + 1
+
   var found = entering(crack, baths).map(bath => {
     Stretch { dye: bath.dye, until: min(bath.last, crack.last) - crack.first + 1 }
   })
@@ -42,4 +60,17 @@ pub fn stretches(crack: Crack, baths: Baths) -> List<Stretch> {
   if found.last()?.until != crack.days() { found.push(Stretch { dye: none, until: crack.days() }) }
 
   found
+}
+
+// Whether the stretch has the bath's dye, and ends on the last day that the crack lay open in it.
+pub spec fn is_stain(stretch: Stretch, crack: Crack, bath: Bath) -> Bool {
+  was_open_during(crack, bath)
+    and stretch.dye == bath.dye
+    and crack.first + stretch.until - 1 == min(crack.last, bath.last)
+}
+
+spec fn is_bare_tip(stretch: Stretch, crack: Crack, baths: [Bath]) -> Bool {
+  stretch.dye is none
+    and crack.first + stretch.until - 1 == crack.last
+    and every bath in baths { crack.last < bath.first or bath.last < crack.last }
 }
