@@ -1,6 +1,8 @@
 // Turns the log's months into dye baths.
-import time { Date, DayNumber }
-import ./logbook { Logbook }
+part proofs/baths
+
+import time { Date, DayNumber, YearMonth }
+import ./logbook { Logbook, Subject }
 
 // One calendar month. Its dye is the position, in the logbook, of the name that dominated it.
 pub data Bath { first: DayNumber, last: DayNumber, dye: Size } where first <= last
@@ -8,21 +10,96 @@ pub data Bath { first: DayNumber, last: DayNumber, dye: Size } where first <= la
 // Baths follow one another. A month with no mentions is clear water, and isn't listed.
 pub type Baths = List<Bath> where every i in 1..it.size { it[i - 1].last < it[i].first }
 
+// A mention's day, and the position of its name in the logbook.
+type Entry = (DayNumber, Size)
+
+pub spec fn Bath.spans(self, day: Int) -> Bool { @first <= day <= @last }
+
 pub fn prepare(log: Logbook) -> Baths {
-  var mentions = List<(DayNumber, Size)>()
-  for subject, each_subject in log.subjects {
-    for day in each_subject.days { mentions.push((day, subject)) }
+  claim are_baths_of(result, log.subjects)
+
+  entries = entries_in_order(log.subjects)
+  runs = entries.chunks_by(entry => month_of(entry.0))
+  baths = runs.map(run => bath_for(run))
+  proof leaders_win_their_months(log.subjects, entries, runs, baths)
+  baths
+}
+
+// Each month with a mention has a bath, in the colour of the name that won it.
+pub spec fn are_baths_of(baths: [Bath], subjects: [Subject]) -> Bool {
+  (every bath in baths { is_one_month(bath) and has_winning_dye(bath, subjects) })
+    and every subject in subjects {
+      every day in subject.days {
+        any bath in baths { bath.spans(day) }
+      }
+    }
+}
+
+// Whether the bath has all the days of one calendar month, and no others.
+spec fn is_one_month(bath: Bath) -> Bool {
+  every day: DayNumber { bath.spans(day) == (month_of(day) == month_of(bath.first)) }
+}
+
+// The dye's name was mentioned during the bath, and no other was mentioned more.
+spec fn has_winning_dye(bath: Bath, subjects: [Subject]) -> Bool {
+  winner = subjects.get(bath.dye) else return false
+  most = mentions_during(bath, winner.days)
+  most > 0 and every id, rival in subjects {
+    mentions_during(bath, rival.days) < most
+      or mentions_during(bath, rival.days) == most and wins_tie(bath, winner.days, rival.days, id)
+  }
+}
+
+spec fn mentions_during(bath: Bath, days: [DayNumber]) -> Int { days.count(day => bath.spans(day)) }
+
+// The winner was mentioned later in the month than the rival, or as late and has the later face.
+spec fn wins_tie(bath: Bath, winner: [DayNumber], rival: [DayNumber], rival_id: Int) -> Bool {
+  every day in rival {
+    if bath.spans(day) {
+      any reply in winner {
+        bath.spans(reply) and (day < reply or day == reply and rival_id <= bath.dye)
+      }
+    }
+  }
+}
+
+fn month_of(day: DayNumber) -> YearMonth {
+  spec date = time.date_of_epoch_day(day)
+  claim result.year == date.year and result.month == date.month
+
+  Date.from_day_number(day).year_month()
+}
+
+fn entries_in_order(subjects: [Subject]) -> List<Entry> {
+  claim result.is_sorted() and is_permutation(result, entries_of(subjects))
+
+  var entries = List<Entry>()
+  for id, subject in subjects {
+    invariant entries == entries_of(subjects[..id])
+
+    for at, day in subject.days {
+      invariant entries
+        == entries_of(subjects[..id]) + subject.days[..at].map(each_day => (each_day, id))
+
+      entries.push((day, id))
+    }
   }
 
-  mentions.sort()
-  mentions.chunks_by(((day, _)) => Date.from_day_number(day).year_month()).map(run => {
-    month = Date.from_day_number(run[0].0).year_month()
-    Bath {
-      first: month.first_day().day_number(),
-      last: month.last_day().day_number(),
-      dye: dominant(run.map(((_, subject)) => subject)),
-    }
-  })
+  entries.sort()
+  entries
+}
+
+fn bath_for(run: [Entry]) -> Bath {
+  require run.size > 0
+
+  claim is_bath_for(result, run)
+
+  month = month_of(run[0].0)
+  Bath {
+    first: month.first_day().day_number(),
+    last: month.last_day().day_number(),
+    dye: dominant(run.map(((_, subject)) => subject)),
+  }
 }
 
 // Returns the subject that's listed most often. Of several, it's the one that's listed last.
@@ -31,12 +108,20 @@ fn dominant(mentioned: [Size]) -> Size {
 
   claim mentioned.has(result)
   claim every rival: Size { times(mentioned, rival) <= times(mentioned, result) }
+  claim every i, rival in mentioned {
+    if times(mentioned, rival) == times(mentioned, result) { mentioned[i..].has(result) }
+  }
 
   var counts = Map<Size, Int>(), leader = mentioned[0], most = 0
   for at, subject in mentioned {
     invariant every rival: Size { (counts.get(rival) else 0) == times(mentioned[..at], rival) }
     invariant every rival: Size { times(mentioned[..at], rival) <= most }
     invariant most == times(mentioned[..at], leader) and mentioned.has(leader)
+    invariant every i in 0..at {
+      if times(mentioned[..at], mentioned[i]) == most {
+        any j in i..at { mentioned[j] == leader }
+      }
+    }
 
     count = (counts.get(subject) else 0) + 1
     counts[subject] = count
