@@ -1,6 +1,6 @@
 // Reads a dated log, which has a line such as `2026-03-04 Ann` for each mention.
 import time { Date, DayNumber }
-import unicode
+import unicode { name_key }
 import ./time_of_day
 
 // Everything that the log says about one name. A day is listed once for each mention.
@@ -84,22 +84,107 @@ fn unquote(cell: Str) -> Text {
 
 // Groups mentions by name, whatever their case. A name is spelled as it was on its first day.
 pub fn gather(take mentions: List<Mention>) -> Logbook {
+  claim fails == (old mentions).is_empty()
+
+  // The harm: a mention that's lost, or is given to a second face, could invent a silence.
+  claim if succeeds {
+    every mention in old mentions {
+      any subject in result.subjects {
+        name_key(subject.name) == name_key(mention.name) and subject.days.has(mention.day)
+      }
+    }
+  }
+
+  claim if succeeds {
+    every i, subject in result.subjects {
+      every j in 0..i { name_key(subject.name) != name_key(result.subjects[j].name) }
+    }
+  }
+
+  // A subject has a day for each mention of its name, and no others.
+  claim if succeeds {
+    every subject in result.subjects {
+      is_permutation(
+        subject.days,
+        (old mentions)
+          .filter(mention => name_key(mention.name) == name_key(subject.name))
+          .map(mention => mention.day),
+      )
+    }
+  }
+
   if mentions.is_empty() { fail EmptyLog {} }
   mentions.sort_by(mention => (mention.day, mention.name[..]))
 
+  groups = mentions.group_by(mention => name_key(mention.name))
+  spec entries = groups.entry_list()
+  prove every entry in entries {
+    identical(entry.value, mentions.filter(mention => name_key(mention.name) == entry.key))
+  }
+
   var subjects = List<Subject>()
-  for _, group in mentions.group_by(mention => unicode.name_key(mention.name)) {
+  for _, group in groups {
+    invariant subjects.size + _rest.size() == entries.size
+    invariant every i, subject in subjects {
+      subject.name == entries[i].value[0].name
+        and subject.days == entries[i].value.map(mention => mention.day)
+    }
+
     subjects.push(Subject { name: group[0].name, days: group.map(mention => mention.day) })
+  }
+
+  prove subjects.size == entries.size
+  prove every i, subject in subjects { name_key(subject.name) == entries[i].key }
+  prove every i in 0..entries.size {
+    every j in 0..i { entries[i].key != entries[j].key }
+  }
+
+  prove every mention in mentions {
+    any entry in entries {
+      entry.key == name_key(mention.name) and entry.value.has(mention)
+    }
+  }
+
+  prove every mention in mentions {
+    any subject in subjects {
+      name_key(subject.name) == name_key(mention.name) and subject.days.has(mention.day)
+    }
+  }
+
+  prove every i, subject in subjects {
+    is_permutation(
+      subject.days,
+      (old mentions)
+        .filter(mention => name_key(mention.name) == name_key(subject.name))
+        .map(mention => mention.day),
+    )
+  } by {
+    permutation_filter(mentions, old mentions, mention => name_key(mention.name) == entries[i].key)
+    permutation_map(
+      entries[i].value,
+      (old mentions).filter(mention => name_key(mention.name) == entries[i].key),
+      mention => mention.day,
+    )
   }
 
   Logbook { subjects }
 }
 
 pub fn Logbook.first_day(self) -> DayNumber {
+  claim any subject in @subjects { subject.days.has(result) }
+  claim every subject in @subjects {
+    every day in subject.days { result <= day }
+  }
+
   @subjects.map(subject => subject.days[0]).min() else panic("a logbook has a subject")
 }
 
 pub fn Logbook.last_day(self) -> DayNumber {
+  claim any subject in @subjects { subject.days.has(result) }
+  claim every subject in @subjects {
+    every day in subject.days { day <= result }
+  }
+
   @subjects.map(subject => subject.days[subject.days.size - 1]).max()
     else panic("a logbook has a subject")
 }
