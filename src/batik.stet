@@ -9,22 +9,61 @@ import ./stains
 
 pub data Face { name: Text, color: Color, coats: Size, cracks: List<Crack> }
 
-pub data Batik {
-  faces: List<Face>,  // These are in the logbook's order, so a bath's dye is a position here too.
-  baths: Baths,
-  first_day: DayNumber,
-  last_day: DayNumber,
-  patience: Days,
-  full_scale: Days,
+// Only `make` can build one, so whatever is drawn is true to some log.
+pub type Batik {
+  // These are in the logbook's order, so a bath's dye is a position here too.
+  pub readonly faces: List<Face>,
+  pub readonly baths: Baths,
+  pub readonly first_day: DayNumber,
+  pub readonly last_day: DayNumber,
+  pub readonly patience: Days,
+  pub readonly full_scale: Days,
+}
+
+// Whether the batik has the log's faces, each with its own cracks, and the log's baths and dates.
+pub spec fn Batik.shows(self, log: Logbook) -> Bool {
+  log.runs_between(@first_day, @last_day)
+    and baths.are_baths_of(@baths, log.subjects)
+    and @faces.size == log.subjects.size
+    and every id, face in @faces {
+      subject = log.subjects[id]
+      face.name == subject.name
+        and face.coats == subject.days.size
+        and cracks.are_cracks_of(face.cracks, subject.days, @last_day, @patience)
+    }
 }
 
 pub fn make(log: Logbook, patience: Days) -> Batik {
+  claim result.shows(log) and result.patience == patience
+
+  // The harm: no crack is dated outside the log, or is too long for the poster's scale.
+  claim every face in result.faces {
+    every crack in face.cracks {
+      result.first_day < crack.first
+        and crack.last <= result.last_day
+        and crack.days() <= result.full_scale
+    }
+  }
+
   months = baths.prepare(log)
   palette = dyes.assign(log.subjects.size, months)
   last_day = log.last_day()
 
   var faces = List<Face>(), longest: Days = 1
   for at, subject in log.subjects {
+    invariant faces.size == at
+    invariant every id, face in faces {
+      face.name == log.subjects[id].name and face.coats == log.subjects[id].days.size
+    }
+
+    invariant every id, face in faces {
+      cracks.are_cracks_of(face.cracks, log.subjects[id].days, last_day, patience)
+    }
+
+    invariant every face in faces {
+      every crack in face.cracks { crack.days() <= longest }
+    }
+
     found = cracks.find(subject.days, last_day, patience)
     for crack in found { longest = max(longest, crack.days()) }
     faces.push(Face {

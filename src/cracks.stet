@@ -16,26 +16,7 @@ pub fn Crack.days(self) -> Days { @last - @first + 1 }
 // Returns a crack for each run of at least `patience` days without a mention, in order of date.
 // Time starts with the name's first mention, and stops after the day `end`.
 pub fn find(mentions: MentionDays, end: DayNumber, patience: Days) -> List<Crack> {
-  // The harm: nobody is blamed for a silence on a day when they spoke.
-  claim every crack in result {
-    every day in mentions { day < crack.first or crack.last < day }
-  }
-
-  // A crack is the whole of a long silence, and opens on the day when that became long.
-  claim every crack in result {
-    mentions.has(crack.first - 1)
-      and (if crack.is_sealed { mentions.has(crack.last + 1) } else { crack.last == end })
-      and crack.opened == crack.first + patience - 1
-  }
-
-  // No long silence is missed, whether it ended or not.
-  claim every i in 0..mentions.size {
-    if silent_days_after(mentions, i, end) >= patience {
-      any crack in result {
-        crack.first == mentions[i] + 1 and crack.is_sealed == (i + 1 < mentions.size)
-      }
-    }
-  }
+  claim are_cracks_of(result, mentions, end, patience)
 
   var found = List<Crack>()
   for at, day in mentions {
@@ -49,6 +30,33 @@ pub fn find(mentions: MentionDays, end: DayNumber, patience: Days) -> List<Crack
   found
 }
 
+pub spec fn are_cracks_of(cracks: [Crack], mentions: [DayNumber], end: Int, patience: Int) -> Bool {
+  // The harm: nobody is blamed for a silence on a day when they spoke, or twice for one silence.
+  is_fair = every crack in cracks {
+    every day in mentions { day < crack.first or crack.last < day }
+  }
+
+  is_in_order = every i in 1..cracks.size { cracks[i - 1].last < cracks[i].first }
+
+  // A crack is the whole of a long silence, and opens on the day when that became long.
+  are_whole = every crack in cracks {
+    mentions.has(crack.first - 1)
+      and (if crack.is_sealed { mentions.has(crack.last + 1) } else { crack.last == end })
+      and crack.opened == crack.first + patience - 1
+  }
+
+  // No long silence is missed, whether it ended or not.
+  is_complete = every i in 0..mentions.size {
+    if silent_days_after(mentions, i, end) >= patience {
+      any crack in cracks {
+        crack.first == mentions[i] + 1 and crack.is_sealed == (i + 1 < mentions.size)
+      }
+    }
+  }
+
+  is_fair and is_in_order and are_whole and is_complete
+}
+
 spec fn silent_days_after(mentions: [DayNumber], i: Int, end: Int) -> Int {
   (mentions.get(i + 1) else end + 1) - (mentions.get(i) else end) - 1
 }
@@ -59,6 +67,12 @@ pub fn worst(cracks: [Crack]) -> Crack? {
   claim if result is some(longest) {
     cracks.has(longest)
       and every crack in cracks { crack.last - crack.first <= longest.last - longest.first }
+  }
+
+  claim if result is some(longest) {
+    every crack in cracks {
+      crack.days() < longest.days() or crack.first <= longest.first
+    }
   }
 
   cracks.max_by(crack => (crack.days(), crack.first))

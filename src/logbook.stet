@@ -170,6 +170,15 @@ pub fn gather(take mentions: List<Mention>) -> Logbook {
   Logbook { subjects }
 }
 
+// Whether these are the days of the log's earliest and latest mentions.
+pub spec fn Logbook.runs_between(self, first: Int, last: Int) -> Bool {
+  (any subject in @subjects { subject.days.has(first) })
+    and (any subject in @subjects { subject.days.has(last) })
+    and every subject in @subjects {
+      every day in subject.days { first <= day <= last }
+    }
+}
+
 pub fn Logbook.first_day(self) -> DayNumber {
   claim any subject in @subjects { subject.days.has(result) }
   claim every subject in @subjects {
