@@ -36,12 +36,12 @@ pub spec fn are_baths_of(baths: [Bath], subjects: [Subject]) -> Bool {
 }
 
 // Whether the bath has all the days of one calendar month, and no others.
-spec fn is_one_month(bath: Bath) -> Bool {
+pub spec fn is_one_month(bath: Bath) -> Bool {
   every day: DayNumber { bath.spans(day) == (month_of(day) == month_of(bath.first)) }
 }
 
 // The dye's name was mentioned during the bath, and no other was mentioned more.
-spec fn has_winning_dye(bath: Bath, subjects: [Subject]) -> Bool {
+pub spec fn has_winning_dye(bath: Bath, subjects: [Subject]) -> Bool {
   winner = subjects.get(bath.dye) else return false
   most = mentions_during(bath, winner.days)
   most > 0 and every id, rival in subjects {

@@ -1,11 +1,13 @@
 // Puts a whole log through the wax and the dye. What comes out is all that the poster has to show.
+part proofs/batik
+
 import colors { Color }
 import time { DayNumber }
-import ./baths { Baths }
+import ./baths { Bath, Baths }
 import ./cracks { Crack, Days }
 import ./dyes
-import ./logbook { Logbook }
-import ./stains
+import ./logbook { Logbook, MentionDays }
+import ./stains { Stretch }
 
 pub data Face { name: Text, color: Color, coats: Size, cracks: List<Crack> }
 
@@ -81,6 +83,56 @@ pub fn make(log: Logbook, patience: Days) -> Batik {
     last_day,
     patience,
     full_scale: cracks.full_scale(longest, patience),
+  }
+}
+
+// Whatever is added to a log after its last date, a face keeps each crack, with all of its stains.
+pub proof fn later_mentions_keep_stains(
+  earlier: Logbook,
+  before: Batik,
+  later: Logbook,
+  after: Batik,
+  id: Size,
+  crack: Crack,
+) {
+  require before.shows(earlier), after.shows(later), before.patience == after.patience
+  require later.continues(earlier, before.last_day)
+  require id < before.faces.size, before.faces[id].cracks.has(crack)
+
+  claim any grown in after.faces[id].cracks { has_grown(crack, grown) }
+  claim every grown: Crack {
+    if has_grown(crack, grown) {
+      every stain in stains.stretches(crack, before.baths) {
+        stain.dye is none or any kept in stains.stretches(grown, after.baths) {
+          kept == stain or is_still_soaking(before, crack, stain, kept)
+        }
+      }
+    }
+  } by {
+    crack_keeps_stains(before, crack, after, grown)
+  }
+
+  face_keeps_crack(earlier, before, later, after, id, crack)
+  prove every bath in before.baths {
+    any again in after.baths { is_same_bath(bath, again, before.last_day) }
+  } by {
+    bath_stays(bath, before, earlier, after, later)
+  }
+}
+
+// Only a crack that lay open on the last date can get longer.
+spec fn has_grown(crack: Crack, later: Crack) -> Bool {
+  later.first == crack.first
+    and later.opened == crack.opened
+    and if crack.is_sealed { later.last == crack.last } else { later.last >= crack.last }
+}
+
+// A stain from the log's last month can change hands, or spread until that month ends.
+spec fn is_still_soaking(before: Batik, crack: Crack, stain: Stretch, kept: Stretch) -> Bool {
+  kept.dye is not none and stain.until <= kept.until and any bath in before.baths {
+    bath.spans(before.last_day)
+      and bath.spans(crack.first + stain.until - 1)
+      and bath.spans(crack.first + kept.until - 1)
   }
 }
 

@@ -110,9 +110,13 @@ type Diary = List<(Wait, Name, List<Name>)> where it.size <= 20
 test "a log that grows a day at a time never loses a stain" (diary: Diary, patience: Wait) {
   var day = 0, mentions: List<Mention> = [Mention { day, name: "ann" }]
   for (wait, first, others) in diary {
-    before = make(logbook.gather(mentions), patience)
+    earlier = logbook.gather(mentions)
     day += wait
     for name in [first] + others { mentions.push(Mention { day, name: name.name }) }
-    expect_stains_kept(before, make(logbook.gather(mentions), patience))
+    later = logbook.gather(mentions)
+
+    // `later_mentions_keep_stains` starts from this.
+    claim later.continues(earlier, earlier.last_day())
+    expect_stains_kept(make(earlier, patience), make(later, patience))
   }
 }

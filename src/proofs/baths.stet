@@ -152,3 +152,51 @@ proof fn leader_wins(subjects: [Subject], entries: [Entry], run: [Entry], bath: 
     }
   }
 }
+
+pub proof fn same_month(bath: Bath, other: Bath, day: DayNumber) {
+  require is_one_month(bath), is_one_month(other), bath.spans(day), other.spans(day)
+
+  claim bath.first == other.first and bath.last == other.last
+
+  prove bath.spans(other.first) and bath.spans(other.last)
+  prove other.spans(bath.first) and other.spans(bath.last)
+}
+
+// A month has only one winner, and mentions that come after it don't change who that is.
+pub proof fn finished_month_keeps_dye(
+  bath: Bath,
+  again: Bath,
+  earlier: Logbook,
+  later: Logbook,
+  end: Int,
+) {
+  require later.continues(earlier, end)
+  require bath.first == again.first, bath.last == again.last, bath.last <= end
+  require has_winning_dye(bath, earlier.subjects), has_winning_dye(again, later.subjects)
+
+  claim bath.dye == again.dye
+
+  prove every subject in later.subjects {
+    mentions_during(again, subject.days)
+      == mentions_during(bath, subject.days.filter(day => day <= end))
+  }
+
+  prove again.dye < earlier.subjects.size
+
+  ours = earlier.subjects[bath.dye].days
+  theirs = earlier.subjects[again.dye].days
+  prove ours == later.subjects[bath.dye].days.filter(day => day <= end)
+  prove theirs == later.subjects[again.dye].days.filter(day => day <= end)
+  prove mentions_during(bath, ours) == mentions_during(bath, theirs)
+  prove wins_tie(bath, ours, theirs, again.dye)
+  prove wins_tie(again, later.subjects[again.dye].days, later.subjects[bath.dye].days, bath.dye)
+  prove wins_tie(again, theirs, ours, bath.dye)
+  at = ours.find_last_where(day => bath.spans(day)) else 0
+  prove bath.spans(ours[at])
+  prove every day in ours { not bath.spans(day) or day <= ours[at] }
+  reply = theirs.first_where(
+    day => again.spans(day) and (ours[at] < day or ours[at] == day and bath.dye <= again.dye)
+  ) else 0
+  prove theirs.has(reply) and bath.spans(reply) and ours[at] <= reply
+  prove reply == ours[at]
+}

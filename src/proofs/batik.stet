@@ -1,0 +1,121 @@
+// Why a log that goes on keeps its cracks, its baths, and so its stains.
+part of batik
+
+proof fn days_are_kept(earlier: Logbook, later: Logbook, end: Int, id: Int) {
+  require later.continues(earlier, end), 0 <= id < later.subjects.size
+
+  claim every day in later.subjects[id].days {
+    day > end or id < earlier.subjects.size and earlier.subjects[id].days.has(day)
+  }
+
+  claim if id < earlier.subjects.size {
+    every day in earlier.subjects[id].days { later.subjects[id].days.has(day) }
+  }
+}
+
+proof fn crack_stays(
+  crack: Crack,
+  found: [Crack],
+  days: MentionDays,
+  end: DayNumber,
+  later_found: [Crack],
+  later_days: MentionDays,
+  later_end: DayNumber,
+  patience: Days,
+) {
+  require cracks.are_cracks_of(found, days, end, patience), found.has(crack)
+  require cracks.are_cracks_of(later_found, later_days, later_end, patience)
+  require every day in days { day <= end and later_days.has(day) }
+  require every day in later_days { (day > end or days.has(day)) and day <= later_end }
+  require end <= later_end
+
+  claim any later in later_found { has_grown(crack, later) }
+
+  prove crack.last <= end
+  prove later_days.has(crack.first - 1)
+  prove every day in later_days { day < crack.first or crack.last < day }
+
+  at = later_days.find_last_where(day => day < crack.first) else 0
+  prove later_days[at] == crack.first - 1
+  prove at + 1 == later_days.size or later_days[at + 1] > crack.last
+  prove any later in later_found {
+    later.first == crack.first and later.is_sealed == (at + 1 < later_days.size)
+  }
+
+  later = later_found.first_where(other => other.first == crack.first) else crack
+  prove later_found.has(later) and later.first == crack.first
+  prove later.last >= crack.last
+  prove has_grown(crack, later)
+}
+
+spec fn is_same_bath(bath: Bath, again: Bath, end: Int) -> Bool {
+  again.first == bath.first
+    and again.last == bath.last
+    and (again.dye == bath.dye or end < bath.last)
+}
+
+proof fn bath_stays(bath: Bath, before: Batik, earlier: Logbook, after: Batik, later: Logbook) {
+  require before.shows(earlier), after.shows(later), later.continues(earlier, before.last_day)
+  require before.baths.has(bath)
+
+  claim any again in after.baths { is_same_bath(bath, again, before.last_day) }
+
+  end = before.last_day
+  prove bath.dye < earlier.subjects.size
+  days_are_kept(earlier, later, end, bath.dye)
+  day = earlier.subjects[bath.dye].days.first_where(other => bath.spans(other)) else 0
+  prove bath.spans(day) and later.subjects[bath.dye].days.has(day)
+  again = after.baths.first_where(other => other.spans(day)) else bath
+  prove after.baths.has(again) and again.spans(day)
+  baths.same_month(bath, again, day)
+  if bath.last <= end {
+    baths.finished_month_keeps_dye(bath, again, earlier, later, end)
+  }
+}
+
+proof fn face_keeps_crack(
+  earlier: Logbook,
+  before: Batik,
+  later: Logbook,
+  after: Batik,
+  id: Size,
+  crack: Crack,
+) {
+  require before.shows(earlier), after.shows(later), before.patience == after.patience
+  require later.continues(earlier, before.last_day)
+  require id < before.faces.size, before.faces[id].cracks.has(crack)
+
+  claim any grown in after.faces[id].cracks { has_grown(crack, grown) }
+  claim crack.last <= before.last_day and (crack.is_sealed or crack.last == before.last_day)
+
+  days_are_kept(earlier, later, before.last_day, id)
+  prove before.last_day <= after.last_day by {
+    last = earlier.subjects.find_where(subject => subject.days.has(before.last_day)) else 0
+    days_are_kept(earlier, later, before.last_day, last)
+  }
+
+  crack_stays(
+    crack,
+    before.faces[id].cracks,
+    earlier.subjects[id].days,
+    before.last_day,
+    after.faces[id].cracks,
+    later.subjects[id].days,
+    after.last_day,
+    before.patience,
+  )
+}
+
+proof fn crack_keeps_stains(before: Batik, crack: Crack, after: Batik, grown: Crack) {
+  require has_grown(crack, grown), crack.last <= before.last_day
+  require crack.is_sealed or crack.last == before.last_day
+  require every bath in before.baths {
+    any again in after.baths { is_same_bath(bath, again, before.last_day) }
+  }
+
+  claim every stain in stains.stretches(crack, before.baths) {
+    stain.dye is none or any kept in stains.stretches(grown, after.baths) {
+      kept == stain or is_still_soaking(before, crack, stain, kept)
+    }
+  }
+}
