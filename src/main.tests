@@ -39,6 +39,17 @@ test "with no log, it draws the keeper's year, and can print his log" with scena
   })
 }
 
+test "the title says whose log it is, and a seed models other faces" with scenarios {
+  with_tool(() => {
+    svg = run_command("calls").stdout
+    expect svg.contains("<title>Where the Silence Cracked</title>")
+    expect run_command("").stdout.contains("<title>The Keeper’s Final Year</title>")
+    expect run_command("calls --title Calls").stdout.contains("<title>Calls</title>")
+    expect run_command("calls --seed 1").stdout == svg
+    expect run_command("calls --seed 2").stdout != svg
+  })
+}
+
 test "a name can't add markup" with scenarios {
   with_tool(() => {
     svg = run_command("-", input: "2026-01-01 <b>&\u{1}\n").stdout

@@ -46,6 +46,14 @@ def length(element):
     return sum(math.dist(*line) for line in lines(element))
 
 
+def texts(element):
+    return [text.text for text in element.iter(SVG + "text")]
+
+
+def numbers(attribute):
+    return [float(number) for number in re.findall(r"-?[0-9.]+", attribute)]
+
+
 def month(day):
     return f"{day.year:04}-{day.month:02}"
 
@@ -63,12 +71,19 @@ def silences(spoken, end, patience):
     return [(days, sealed) for days, sealed in found + [(silent, False)] if len(days) >= patience]
 
 
-def dated(days, sealed):
-    first, last = days[0], days[-1]
+def date_range(first, last):
     year = "" if first.year == last.year else f" {first.year}"
     start = "" if first == last else f"{first.day} {first:%b}{year} – "
-    count = "1 day" if len(days) == 1 else f"{len(days):,} days"
-    return f"{start}{last.day} {last:%b} {last.year} · {count}, {'sealed' if sealed else 'still open'}"
+    return f"{start}{last.day} {last:%b} {last.year}"
+
+
+def counted(count, noun):
+    return f"1 {noun}" if count == 1 else f"{count:,} {noun}s"
+
+
+def dated(days, sealed):
+    state = "sealed" if sealed else "still open"
+    return f"{date_range(days[0], days[-1])} · {counted(len(days), 'day')}, {state}"
 
 
 def winner(mentions, when, order):
@@ -90,11 +105,38 @@ def check_baths(poster, mentions, order, colors):
         assert name == winner(mentions, when, order), (when, name, counts)
         dyes[when] = next(bath.iter(SVG + "path")).get("fill")
         assert dyes[when] == colors[name], when
+        assert texts(bath) in ([name], [None]) or name.startswith(texts(bath)[0].removesuffix("…")), when
     assert list(dyes) == sorted({month(day) for day, _ in mentions})
 
     tides = poster.find(SVG + "g[@filter='url(#tide)']")
     assert [tide.get("fill") for tide in tides] == list(dyes.values())
+    assert tides[0].get("y") == "0"
     return dyes
+
+
+def check_calendar(poster):
+    """Each bath hangs as far from each label as its month is from the one that the label names."""
+    row = poster.find(f".//{SVG}g[@class='bath']/..")
+    for bath in groups(row, "bath"):
+        when = date.fromisoformat(title(bath)[:7] + "-01")
+        slot = 100 * numbers(bath.find(SVG + "g").get("transform"))[0]
+        middle = numbers(bath.get("transform"))[0] + slot / 2
+        for label in row.findall(SVG + "text"):
+            distance = float(label.get("x")) - middle
+            if label.text.isdigit():
+                apart = 12 * (int(label.text) - when.year) + 1 - when.month
+            else:
+                apart = round(distance / slot)
+                assert label.text == f"{when.replace(month=(when.month + apart - 1) % 12 + 1):%b}", when
+            # A label's place is rounded to 0.1, and a slot's width to 1e-4.
+            assert abs(distance - apart * slot) < 0.06 + 5e-5 * abs(apart), (when, label.text)
+
+
+def check_heading(poster, mentions, patience):
+    days = [day for day, _ in mentions]
+    totals = f"{counted(len(days), 'coat')} of wax · {counted(len(groups(poster, 'crack')), 'crack')}"
+    assert f"{date_range(min(days), max(days))} · {totals}" in texts(poster)
+    assert any(f"a silence of {counted(patience, 'day')} or more" in text for text in texts(poster) if text)
 
 
 def stains(silent_days, patience, dyes):
@@ -157,6 +199,9 @@ def check(mentions, patience):
     colors = {name: entry.find(SVG + "circle").get("fill") for name, entry in key.items()}
     assert len(set(colors.values())) == len(colors)
     dyes = check_baths(poster, mentions, order, colors)
+    check_calendar(poster)
+    check_heading(poster, mentions, patience)
+    assert len({entry.get("transform") for entry in key.values()}) == len(key)
 
     measured, stain_ends, end = [], [], max(day for day, _ in mentions)
     for name, face in faces.items():
