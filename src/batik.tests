@@ -24,6 +24,12 @@ test "the friend you stopped calling in March stares out in the colour of your n
   expect batik.full_scale >= batik.faces[0].cracks[0].days()
 }
 
+test "a poster's scale is its longest gap on any face, or 12 long silences if that's more" {
+  log = logbook.parse("2026-01-01 Ann\n2026-01-20 Bo\n2026-03-01 Ann\n2026-04-11 Bo")
+  expect make(log, 6).full_scale == 80
+  expect make(log, 7).full_scale == 84
+}
+
 type Name = ann | bo | cy
 type HalfYear = Int where 0 <= it <= 180  // January to June of 1970.
 

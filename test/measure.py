@@ -6,6 +6,7 @@ import random
 import re
 import subprocess
 import xml.etree.ElementTree as ElementTree
+from bisect import bisect
 from collections import Counter
 from datetime import date, timedelta
 from itertools import accumulate, combinations
@@ -156,17 +157,45 @@ def check_stains(crack, expected):
     stretches = crack.findall(SVG + "g")
     assert [stretch.get("stroke") for stretch in stretches] == [color for color, _ in expected], title(crack)
     assert all(length(stretch) > 0 for stretch in stretches), title(crack)
-    check_grows_from_root(crack)
     return zip((days for _, days in expected), accumulate(map(length, stretches)))
 
 
-def check_grows_from_root(crack):
+def check_grows_from_rim(crack, outline):
     """A crack has one root, in its first stain, and each line starts where it had got to by then."""
     roots, reached = [], set()
     for place, stretch in enumerate(crack.findall(SVG + "g")):
         reached.update(end for _, end in lines(stretch))
         roots += {(place, start) for start, _ in lines(stretch) if start not in reached}
     assert [place for place, _ in roots] == [0], title(crack)
+
+    [(_, (x, y))] = roots
+    assert not is_inside((1.05 * x, 1.05 * y), outline), title(crack)
+    assert all(is_inside(point, outline) for point in reached | {(x, y)}), title(crack)
+
+
+def is_inside(point, outline):
+    """Whether the point is nearer the middle than the side of the outline that lies its way."""
+    after = bisect(outline, bearing(point), key=bearing)
+    (ax, ay), (bx, by) = outline[after - 1], outline[after % len(outline)]
+    return (bx - ax) * (point[1] - ay) > (by - ay) * (point[0] - ax)
+
+
+def bearing(point):
+    return math.atan2(point[1], point[0])
+
+
+def check_wax(face, name, color, coats):
+    """Returns the corners of the face's outline, in order of bearing."""
+    head = face.find(SVG + "g")
+    assert texts(face) == [name] and head.find(SVG + "path").get("stroke") == color, name
+    assert len(face.findall(f".//{SVG}use[@href='#whorl']")) == min(coats, 28), name
+
+    # The cracks are painted last, so that no wax hides a stain.
+    is_crack_layer = [bool(groups(part, "crack")) for part in head]
+    assert is_crack_layer == sorted(is_crack_layer), name
+
+    path = head.find(f"{SVG}clipPath/{SVG}path").get("d")
+    return sorted((numbers(curve)[:2] for curve in path.split("Q")[1:]), key=bearing)
 
 
 def check_stain_ends(ends, last_day, patience):
@@ -206,12 +235,14 @@ def check(mentions, patience):
     measured, stain_ends, end = [], [], max(day for day, _ in mentions)
     for name, face in faces.items():
         gaps = silences({day for day, who in mentions if who == name}, end, patience)
+        outline = check_wax(face, name, colors[name], sum(who == name for _, who in mentions))
         cracks = groups(face, "crack")
         assert sorted(map(title, cracks)) == sorted(dated(*gap) for gap in gaps), name
         for days, sealed in gaps:
             [layer] = groups(face, "sealed" if sealed else "open")
             [crack] = [each for each in layer if title(each) == dated(days, sealed)]
             stain_ends += check_stains(crack, stains(days, patience, dyes))
+            check_grows_from_rim(crack, outline)
             measured.append((len(days), length(crack)))
 
         mood = "asleep" if not gaps else "mended" if gaps[-1][1] else "staring"
