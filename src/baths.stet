@@ -77,12 +77,7 @@ fn entries_in_order(subjects: [Subject]) -> List<Entry> {
   for id, subject in subjects {
     invariant entries == entries_of(subjects[..id])
 
-    for at, day in subject.days {
-      invariant entries
-        == entries_of(subjects[..id]) + subject.days[..at].map(each_day => (each_day, id))
-
-      entries.push((day, id))
-    }
+    for day in subject.days { entries.push((day, id)) }
   }
 
   entries.sort()

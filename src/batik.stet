@@ -108,8 +108,6 @@ pub proof fn later_mentions_keep_stains(
         }
       }
     }
-  } by {
-    crack_keeps_stains(before, crack, after, grown)
   }
 
   face_keeps_crack(earlier, before, later, after, id, crack)

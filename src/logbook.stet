@@ -134,11 +134,6 @@ pub fn gather(take mentions: List<Mention>) -> Logbook {
   }
 
   prove subjects.size == entries.size
-  prove every i, subject in subjects { name_key(subject.name) == entries[i].key }
-  prove every i in 0..entries.size {
-    every j in 0..i { entries[i].key != entries[j].key }
-  }
-
   prove every mention in mentions {
     any entry in entries {
       entry.key == name_key(mention.name) and entry.value.has(mention)

@@ -19,7 +19,7 @@ pub fn entering(crack: Crack, baths: Baths) -> List<Bath> {
   baths[start..stop]
 }
 
-pub spec fn was_open_during(crack: Crack, bath: Bath) -> Bool {
+spec fn was_open_during(crack: Crack, bath: Bath) -> Bool {
   max(crack.opened, bath.first) <= min(crack.last, bath.last)
 }
 

@@ -44,18 +44,10 @@ proof fn leaders_win_their_months(
       bath.spans(entry.0) == (month_of(entry.0) == month_of(runs[i][0].0))
     }
 
-    prove runs[i] == entries.filter(entry => bath.spans(entry.0))
     leader_wins(subjects, entries, runs[i], bath)
   }
 
-  prove every entry in entries {
-    any bath in baths { bath.spans(entry.0) }
-  }
-
   entries_match(subjects)
-  prove every id, subject in subjects {
-    every day in subject.days { entries.has((day, id)) }
-  }
 }
 
 // Sorting puts each month's entries side by side, so a run has all of them.
@@ -82,11 +74,9 @@ proof fn runs_are_whole_months(entries: [Entry]) {
   prove if end < entries.size { month_of(entries[end].0) != month }
   prove every entry in rest { month_of(entry.0) != month } by {
     prove entries[0].0 <= entries[end].0 <= entry.0
-    months_are_unbroken(entries[0].0, entries[end].0, entry.0)
   }
 
   runs_are_whole_months(rest)
-  prove entries == entries[..end] + rest
   prove entries.filter(entry => month_of(entry.0) == month) == entries[..end]
   prove every run in rest.chunks_by(entry => month_of(entry.0)) {
     run == entries.filter(entry => month_of(entry.0) == month_of(run[0].0))
@@ -95,11 +85,6 @@ proof fn runs_are_whole_months(entries: [Entry]) {
     prove month_of(run[0].0) != month
     prove entries[..end].filter(entry => month_of(entry.0) == month_of(run[0].0)) == []
   }
-}
-
-proof fn months_are_unbroken(early: DayNumber, middle: DayNumber, late: DayNumber) {
-  require early <= middle <= late
-  claim if month_of(early) == month_of(late) { month_of(early) == month_of(middle) }
 }
 
 proof fn entries_match(subjects: [Subject]) {
@@ -129,15 +114,12 @@ proof fn leader_wins(subjects: [Subject], entries: [Entry], run: [Entry], bath: 
     entry.1 < subjects.size and subjects[entry.1].days.has(entry.0) and bath.spans(entry.0)
   }
 
-  prove bath.dye < subjects.size
   prove every id, subject in subjects {
     entry_count(run, id) == mentions_during(bath, subject.days)
   } by {
     counts_match(subjects, bath, id)
-    prove entry_count(run, id) == entries.count(entry => entry.1 == id and bath.spans(entry.0))
   }
 
-  prove entry_count(run, bath.dye) > 0
   prove every i in 0..run.size {
     every j in i..run.size { run[i] <= run[j] }
   }
@@ -157,9 +139,6 @@ pub proof fn same_month(bath: Bath, other: Bath, day: DayNumber) {
   require is_one_month(bath), is_one_month(other), bath.spans(day), other.spans(day)
 
   claim bath.first == other.first and bath.last == other.last
-
-  prove bath.spans(other.first) and bath.spans(other.last)
-  prove other.spans(bath.first) and other.spans(bath.last)
 }
 
 // A month has only one winner, and mentions that come after it don't change who that is.
@@ -181,22 +160,11 @@ pub proof fn finished_month_keeps_dye(
       == mentions_during(bath, subject.days.filter(day => day <= end))
   }
 
-  prove again.dye < earlier.subjects.size
-
+  // If the two winners differed, they'd tie, and each would have to answer the other's last
+  // mention.
   ours = earlier.subjects[bath.dye].days
-  theirs = earlier.subjects[again.dye].days
   prove ours == later.subjects[bath.dye].days.filter(day => day <= end)
-  prove theirs == later.subjects[again.dye].days.filter(day => day <= end)
-  prove mentions_during(bath, ours) == mentions_during(bath, theirs)
-  prove wins_tie(bath, ours, theirs, again.dye)
-  prove wins_tie(again, later.subjects[again.dye].days, later.subjects[bath.dye].days, bath.dye)
-  prove wins_tie(again, theirs, ours, bath.dye)
   at = ours.find_last_where(day => bath.spans(day)) else 0
   prove bath.spans(ours[at])
   prove every day in ours { not bath.spans(day) or day <= ours[at] }
-  reply = theirs.first_where(
-    day => again.spans(day) and (ours[at] < day or ours[at] == day and bath.dye <= again.dye)
-  ) else 0
-  prove theirs.has(reply) and bath.spans(reply) and ours[at] <= reply
-  prove reply == ours[at]
 }

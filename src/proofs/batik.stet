@@ -31,16 +31,11 @@ proof fn crack_stays(
 
   claim any later in later_found { has_grown(crack, later) }
 
-  prove crack.last <= end
+  // The mention before the crack is still followed by a long silence, so a crack starts there.
   prove later_days.has(crack.first - 1)
-  prove every day in later_days { day < crack.first or crack.last < day }
 
   at = later_days.find_last_where(day => day < crack.first) else 0
   prove later_days[at] == crack.first - 1
-  prove at + 1 == later_days.size or later_days[at + 1] > crack.last
-  prove any later in later_found {
-    later.first == crack.first and later.is_sealed == (at + 1 < later_days.size)
-  }
 
   later = later_found.first_where(other => other.first == crack.first) else crack
   prove later_found.has(later) and later.first == crack.first
@@ -61,12 +56,10 @@ proof fn bath_stays(bath: Bath, before: Batik, earlier: Logbook, after: Batik, l
   claim any again in after.baths { is_same_bath(bath, again, before.last_day) }
 
   end = before.last_day
-  prove bath.dye < earlier.subjects.size
   days_are_kept(earlier, later, end, bath.dye)
   day = earlier.subjects[bath.dye].days.first_where(other => bath.spans(other)) else 0
   prove bath.spans(day) and later.subjects[bath.dye].days.has(day)
   again = after.baths.first_where(other => other.spans(day)) else bath
-  prove after.baths.has(again) and again.spans(day)
   baths.same_month(bath, again, day)
   if bath.last <= end {
     baths.finished_month_keeps_dye(bath, again, earlier, later, end)
@@ -88,7 +81,6 @@ proof fn face_keeps_crack(
   claim any grown in after.faces[id].cracks { has_grown(crack, grown) }
   claim crack.last <= before.last_day and (crack.is_sealed or crack.last == before.last_day)
 
-  days_are_kept(earlier, later, before.last_day, id)
   prove before.last_day <= after.last_day by {
     last = earlier.subjects.find_where(subject => subject.days.has(before.last_day)) else 0
     days_are_kept(earlier, later, before.last_day, last)
@@ -104,18 +96,4 @@ proof fn face_keeps_crack(
     after.last_day,
     before.patience,
   )
-}
-
-proof fn crack_keeps_stains(before: Batik, crack: Crack, after: Batik, grown: Crack) {
-  require has_grown(crack, grown), crack.last <= before.last_day
-  require crack.is_sealed or crack.last == before.last_day
-  require every bath in before.baths {
-    any again in after.baths { is_same_bath(bath, again, before.last_day) }
-  }
-
-  claim every stain in stains.stretches(crack, before.baths) {
-    stain.dye is none or any kept in stains.stretches(grown, after.baths) {
-      kept == stain or is_still_soaking(before, crack, stain, kept)
-    }
-  }
 }
