@@ -30,15 +30,25 @@ It exits with 1 for a bad line or an empty log, with 2 for a bad option or a log
 - The dots around a face are its own colour. The row of points below shows who coloured each month, and the key dates each face's longest silence.
 
 ## How sure it is
-**Proved,** for the functions that make these decisions:
-- Given the days on which a name was mentioned, each crack is one whole long silence with no mention inside it, and no long silence is missed.
+**Proved,** from the mentions that were read to the cracks, baths and stains that the drawing is given:
+- Gathering mentions under their names loses none and invents none, and no name gets two faces. A face has a coat for each mention.
+- Each crack on a face is one whole long silence of that name, with no mention inside it. No long silence is missed or cracked twice.
 - A face is asleep exactly when it has no crack, and staring exactly when it has an open one.
-- On one scale, a longer gap is given a strictly longer reach.
-- Given a month's mentions, no name has more of them than the one whose dye is chosen.
-- The baths chosen for a crack are exactly those during which it lay open. While those baths stand, sealing or lengthening the crack loses none of them.
-- The fracture chosen for the key is one of the face's longest.
+- On one scale, a longer gap is given a strictly longer reach, and no crack is too long for its poster's scale.
+- Each calendar month with a mention has one bath, and no other month has any. Its dye is the name that was mentioned most in it. A tie goes to the one mentioned latest, and then to the later face.
+- A crack has a stain from each bath during which it lay open, and from no other. Each stain ends at the last day that the crack lay open in that bath, and none hides another. Only a tip that ends in clear water is left bare.
+- If mentions are added after a log's last date, and the faces' order and `--silence` stay the same, every crack and stain is still there. A finished month's stain has the same name's dye, and ends on the same day. One from the log's last month may spread, or pass to another name. A mention on or before the last date isn't covered, and can remove a stain (see NOTES.md).
+- The fracture chosen for the key is the face's longest, and the latest of equals.
 
-**Only tested:** reading the log, sorting mentions into names and months, dividing a crack among its dyes, and all of the drawing, including that the drawn cracks keep the order of their reaches and stay on their faces. Combinations of the time forms are tried in each layout of a line, and awkward names are printed and read back. test/measure.py measures the cracks in finished posters, and compares them, their stains, the baths and the key with a day-by-day model. How the poster looks was judged by eye, in Chromium alone.
+The proofs rely on Stet's library for the calendar and for which spellings are one name. They don't say that the program never panics.
+
+**Only tested:**
+- Reading the log's text and printing it back. Combinations of the time forms are tried in each layout of a line, and awkward names are printed and read back.
+- The order of the faces, and that later mentions keep it. Which colour each name gets, and the colour of an open eye.
+- The options, the exit codes and saving.
+- All of the drawing. test/measure.py reads finished posters and compares them with a day-by-day model. It checks that longer gaps are drawn longer, where each stain ends along its crack, and that cracks lie on their own faces and above the wax. It also checks who won each month, the calendar, the heading and the key.
+
+How the poster looks was judged by eye, in Chromium alone.
 
 **Checked at run time,** where not proved: indexes, arithmetic, and that days and baths are in order.
 
