@@ -29,6 +29,10 @@ ln -s calls link
 expect_exit 2 "$PROGRAM" calls -o link
 expect_text err 'would overwrite the log'
 
+expect_exit 2 "$PROGRAM" - -o calls < calls
+expect_text err 'would overwrite the log'
+expect_text calls '2026-02-01 Ann'
+
 expect_exit 2 "$PROGRAM" missing
 expect_text err 'no such file or folder'
 
