@@ -1,0 +1,45 @@
+#!/bin/sh
+# However a log's file is given, and whatever --out calls that file, the log is left as it was.
+set -eu
+
+printf '# my only copy\n2026-01-01 9:30 Ann\n2026-02-01 Ann\n' > original
+cp original calls
+cp original twin
+ln calls hard
+ln -s calls soft
+ln -s . here
+names="calls ./calls hard soft here/calls $PWD/calls"
+
+# Saves to $out from a log that's given in one of three ways, and prints the exit code.
+save() {
+  code=0
+  case $way in
+    named) "$PROGRAM" "$log" -o "$out" $option ;;
+    redirected) "$PROGRAM" - -o "$out" $option < "$log" ;;
+    device) "$PROGRAM" /dev/stdin -o "$out" $option < "$log" ;;
+  esac 2> err || code=$?
+  echo "$code"
+}
+
+complain() {
+  echo "$way $log -o $out $option: $1"
+  exit 1
+}
+
+for way in named redirected device; do
+  for option in '' --print-log; do
+    "$PROGRAM" original $option > expected
+    for log in $names; do
+      for out in $names; do
+        code=$(save)
+        cmp -s "$out" original || complain 'the log was overwritten'
+        [ "$code" = 2 ] && grep -q 'would overwrite the log' err || complain "exit code $code"
+      done
+
+      # Any other file may be replaced, even one that holds the same text.
+      out=twin
+      cp original twin
+      [ "$(save)" = 0 ] && cmp -s twin expected || complain 'the output is wrong'
+    done
+  done
+done
