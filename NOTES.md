@@ -5,6 +5,7 @@
 - **Should a name keep its colour as the log grows?** It's taken not to have to. The clearest colours go to the names that dominated most months, so one more mention can swap two names' colours all over the poster. A finished month's stain stays the same name's.
 - **Is a time that a `T` joins to its date the name, if nothing follows?** It's taken not to be. `2026-03-01T09:30 PM` is refused for having no name, as `2026-03-01T09:30` is.
 - **Does a no-break space end a time, as well as come inside one?** It's taken to, so one between `9:30` and `Ann` gives Ann.
+- **Should `--out` refuse to replace any file that reads as a log?** It's taken not to, and only protects the file that this run reads. So `cat calls | silence - -o calls` replaces the log with a poster, since a pipe doesn't say where it came from. So does `silence -o calls`, or standard input that's partly read or opened with `<>`.
 
 ## Rules that must always hold
 1. Every crack stands for a real gap: I never mentioned that name on any day of it.
@@ -38,4 +39,4 @@
 - Every mention counts as a coat, even twice in a day. Only the top 28 show their thumbprints, and the rim gains a layer each time the coats double, up to 8.
 - The same log, options and seed always make the same poster. The default seed is 1.
 - One bad line refuses the whole log, since skipping it could invent a silence.
-- `--out` never overwrites the log that's named, and saves all of the poster or none of it.
+- `--out` never overwrites the log, whether that's named or redirected in with `<`, and saves all of the poster or none of it.

@@ -27,8 +27,8 @@ Options is cli.Cli {
 
 data Failure { exit_code: u8, message: Text }
 
-fn read_log(file: cli.FileOrDash) -> Logbook {
-  source = io.reader_or_stdin(file.path()).read_all() catch e {
+fn read_log(file: cli.FileOrDash, out: Path?) -> Logbook {
+  source = read_source(file, out) catch io.Error(e) {
     fail Failure { exit_code: 2, message: "{e}" }
   }
 
@@ -42,11 +42,20 @@ fn read_log(file: cli.FileOrDash) -> Logbook {
   }
 }
 
-fn refuse_to_overwrite_log(options: Options) {
-  log = options.log?.path() else return
-  out = options.out?.path() else return
-  is_same = io.is_same_file(log, out) catch e { fail Failure { exit_code: 2, message: "{e}" } }
-  if is_same {
+// Standard input may be a file too, as in `silence - < calls`, and --out mustn't replace it.
+fn read_source(file: cli.FileOrDash, out: Path?) -> List<u8> {
+  if file.path() is some(path) {
+    if io.stat(path) is some(log) { refuse_to_overwrite(log, out) }
+    return io.reader(path).read_all()
+  }
+
+  redirected = io.open_stdin() else return io.read_stdin()
+  refuse_to_overwrite(redirected.stat(), out)
+  redirected.read_all()
+}
+
+fn refuse_to_overwrite(log: io.Stat, out: Path?) {
+  if out is some(path) and io.stat(path) is some(target) and target.is_same_file(log) {
     fail Failure { exit_code: 2, message: "--out would overwrite the log" }
   }
 }
@@ -56,8 +65,13 @@ fn default_title(options: Options) -> Text {
 }
 
 fn run(options: Options) {
-  refuse_to_overwrite_log(options)
-  log = if options.log is some(file) { read_log(file) } else { lighthouse.final_year(options.seed) }
+  out = options.out?.path()
+  log = if options.log is some(file) {
+    read_log(file, out)
+  } else {
+    lighthouse.final_year(options.seed)
+  }
+
   output = if options.print_log {
     log.text()
   } else {
@@ -65,7 +79,7 @@ fn run(options: Options) {
     poster.draw(batik.make(log, options.silence), title, options.seed)
   }
 
-  io.save_or_print(options.out?.path(), add => add(output)) catch e {
+  io.save_or_print(out, add => add(output)) catch e {
     fail Failure { exit_code: 3, message: "couldn't write the output: {e}" }
   }
 }
