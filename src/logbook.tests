@@ -254,3 +254,9 @@ test "a time that is joined to its date is never the name" {
 }
 
 expect reread(`"""2026-03-01T09:30""",Ann`) == "2026-03-01 Ann\n"  // It was exported twice.
+
+test "a log whose lines end in CR alone keeps its mentions" {
+  expect reread("2026-01-01 Ann\r2026-01-05 Bo\r") == "2026-01-01 Ann\n2026-01-05 Bo\n"
+  expect reread("date,name\r2026-01-01,Ann\r") == "2026-01-01 Ann\n"
+  expect reread("2026-01-01 Ann\n# away\r2026-01-12 Ann\n") == "2026-01-01 Ann\n2026-01-12 Ann\n"
+}
