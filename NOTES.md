@@ -38,5 +38,6 @@
 - Faces are in the order of their first mentions. A long name is cut short in print, and given in full when you point at its face.
 - Every mention counts as a coat, even twice in a day. Only the top 28 show their thumbprints, and the rim gains a layer each time the coats double, up to 8.
 - The same log, options and seed always make the same poster. The default seed is 1.
+- A line ends at LF, CR LF, CR alone or any of Unicode's other line breaks, even inside quotes.
 - One bad line refuses the whole log, since skipping it could invent a silence.
 - `--out` never overwrites the log, whether that's named or redirected in with `<`, and saves all of the poster or none of it.

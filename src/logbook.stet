@@ -27,7 +27,8 @@ const separators = ascii_set(" \t,;")
 // Reads a whole log. One bad line refuses it, since a skipped mention could invent a silence.
 pub fn parse(source: [u8]) -> Logbook {
   var mentions = List<Mention>(), number = 0
-  for bytes in (source.strip_prefix("\u{feff}") else source).split('\n') {
+  plain = with_plain_endings(source.strip_prefix("\u{feff}") else source)
+  for bytes in plain.split('\n') {
     number += 1
     text = bytes.utf8() else fail BadLine { number, mistake: :not_utf8 }
     line = unicode.trim(text)
@@ -37,6 +38,16 @@ pub fn parse(source: [u8]) -> Logbook {
   }
 
   gather(mentions)
+}
+
+// CR LF comes first, so that it ends one line and not two.
+const other_endings: List<Text> = ["\r\n", "\r", "\u{b}", "\u{c}", "\u{85}", "\u{2028}", "\u{2029}"]
+
+// Ends every line with LF. Any other ending would pass for a space, and join two mentions.
+fn with_plain_endings(source: [u8]) -> List<u8> {
+  var plain = copy source
+  for ending in other_endings { plain = plain.replace(ending, "\n") }
+  plain
 }
 
 // Whether this is a spreadsheet's row of headings, such as `date,name`.
