@@ -308,3 +308,10 @@ fn bad_line(source: [u8]) -> Int? {
   _ = parse(source) catch BadLine(line) { return line.number }
   none
 }
+
+test "a spreadsheet that quotes every cell doesn't split a friend who has no time on some rows" {
+  row = each(`"2026-03-08","","Ann"`, `"2026-03-08 ","Ann"`, `"2026-03-08,Ann"`)
+  expect reread("2026-03-01,9:30,Ann\n{row}") == "2026-03-01 Ann\n2026-03-08 Ann\n"
+}
+
+expect name_after_date(`"Help" and "Yesterday"`) == `"Help" and "Yesterday"`
