@@ -315,3 +315,46 @@ test "a spreadsheet that quotes every cell doesn't split a friend who has no tim
 }
 
 expect name_after_date(`"Help" and "Yesterday"`) == `"Help" and "Yesterday"`
+
+fn in_quotes(cell: Str) -> Text { "\"{cell.replace("\"", "\"\"")}\"" }
+
+// A cell may be bare, or in quotes with or without padding.
+fn spellings(cell: Str) -> List<Text> { [cell, in_quotes(cell), in_quotes(" {cell} ")] }
+
+// Every way to write these cells as a row.
+fn rows_of(cells: [Str], separator: Str) -> List<Text> {
+  if cells.size == 1 { return spellings(cells[0]) }
+  rests = rows_of(cells[1..], separator)
+  spellings(cells[0]).flat_map(first => rests.map(rest => "{first}{separator}{rest}"))
+}
+
+test "quoting any of a row's cells, or the whole row, never changes its mention" {
+  separator = each(",", ";", "\t", ", ")
+  name = each("Ann", "Lee, Ann", `12" single`, `"Help" and "Yesterday"`)
+  date = each("2026-03-01", "2026-03-01 9:30 PM", "2026-03-01T09:30Z")
+  expected = gather([Mention { day: 20_513, name }])
+  layouts: List<List<Str>> = [[], [""], ["", ""], ["", "7pm"], ["7pm", ""]]
+  for between in layouts {
+    // A second time is only ignored if a T joins the first to its date.
+    if date.contains("PM") and between.has("7pm") { continue }
+    for row in rows_of([date] + between + [name], separator) {
+      for line in spellings(row) { expect (line, parse(line)) == (line, expected) }
+    }
+  }
+}
+
+test "a heading is skipped however it's quoted" {
+  for row in rows_of([each("date", "Date and time"), "name"], ",") {
+    for line in spellings(row) {
+      expect reread("{line}\n2026-03-01 Ann") == "2026-03-01 Ann\n"
+    }
+  }
+}
+
+test "a name loses no quote, unless it's written as one quoted cell" {
+  for middle in names_of_up_to(4) {
+    written = "\"Help{middle}\""
+    name = name_after_date(written)
+    expect name == written or in_quotes(name) == written
+  }
+}
