@@ -1,6 +1,7 @@
 // Reads a dated log, which has a line such as `2026-03-04 Ann` for each mention.
 import time { Date, DayNumber }
 import unicode { name_key }
+import ./cells
 import ./time_of_day
 
 // Everything that the log says about one name. A day is listed once for each mention.
@@ -33,8 +34,9 @@ pub fn parse(source: [u8]) -> Logbook {
     text = bytes.utf8() else fail BadLine { number, mistake: :not_utf8 }
     line = unicode.trim(text)
     if line.is_empty() or line.starts_with("#") { continue }
-    if mentions.is_empty() and is_heading(line) { continue }
-    mentions.push(parse_mention(line) catch mistake { fail BadLine { number, mistake } })
+    row = cells.open_first(line)
+    if mentions.is_empty() and is_heading(row) { continue }
+    mentions.push(parse_mention(row) catch mistake { fail BadLine { number, mistake } })
   }
 
   gather(mentions)
@@ -51,19 +53,20 @@ fn with_plain_endings(source: [u8]) -> List<u8> {
 }
 
 // Whether this is a spreadsheet's row of headings, such as `date,name`.
-fn is_heading(line: Str) -> Bool { unquote(first_field(line).0).equals_no_case_ascii("date") }
+fn is_heading(line: Str) -> Bool { first_field(line).0.equals_no_case_ascii("date") }
 
 fn parse_mention(line: Str) -> Mention {
-  (date, rest) = split_date(line) else fail Mistake.bad_date
+  (date, after_date) = split_date(line) else fail Mistake.bad_date
+  rest = cells.skip_empty(after_date)
 
   // A time with nothing after it is the name.
   cell = if time_of_day.skip_cell(rest) is some(after) and not after.is_empty() {
-    after
+    cells.skip_empty(after)
   } else {
     rest
   }
 
-  name = unicode.words(unquote(cell)).join(" ")
+  name = unicode.words(cells.unquote(cell)).join(" ")
   if name.is_empty() { fail Mistake.no_name }
   Mention { day: date.day_number(), name }
 }
@@ -78,19 +81,9 @@ fn first_field(line: Str) -> (Str, Str) {
 // Returns it with the fields that follow.
 fn split_date(line: Str) -> (Date, Str)? {
   (stamp, rest) = first_field(line)
-  at = stamp.find('T') else return (try Date.parse(stamp.trim_chars("\"")), rest)
-  date = try Date.parse(stamp[..at].trim_start_chars("\""))
-  (date, try time_of_day.skip_joined(line[at + 1..]))
-}
-
-// Removes the quotes that a spreadsheet puts around a cell, and any space around the text.
-fn unquote(cell: Str) -> Text {
-  text = unicode.trim(cell)
-  if text.strip_prefix("\"") is some(rest) and rest.strip_suffix("\"") is some(inside) {
-    return unicode.trim(inside).replace("\"\"", "\"")
-  }
-
-  text
+  at = stamp.find('T') else return (try Date.parse(stamp), rest)
+  date = try Date.parse(stamp[..at])
+  (date, try time_of_day.skip(line[at + 1..]))
 }
 
 // Groups mentions by name, whatever their case. A name is spelled as it was on its first day.
@@ -225,5 +218,5 @@ pub fn Logbook.text(self) -> Text {
 
 fn quoted_if_needed(name: Str) -> Text {
   reread = parse_mention("1970-01-01 {name}").name catch _ { "" }
-  if reread == name { name } else { "\"{name.replace("\"", "\"\"")}\"" }
+  if reread == name { name } else { cells.quote(name) }
 }

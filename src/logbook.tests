@@ -63,7 +63,8 @@ test "a printed log reads back as itself" (name: Text) {
 
 test "a quote mark inside a quoted name doesn't close a time's cell" {
   line = `2026-01-02 "10:15"" single"`
-  expect reread(line) == "{line}\n"
+  expect parse(line).subjects[0].name == `10:15" single`
+  expect reread(line) == "2026-01-02 10:15\" single\n"
 }
 
 // These mean something to the reader, so names that are built from them are the hard ones.
@@ -357,4 +358,9 @@ test "a name loses no quote, unless it's written as one quoted cell" {
     name = name_after_date(written)
     expect name == written or in_quotes(name) == written
   }
+}
+
+test "a date with an unpaired quote is refused" {
+  line = each(`"2026-03-01,Ann`, `2026-03-01",Ann`, `"2026-03-01T09:30 Ann`)
+  expect parse(line) fails BadLine { number: 1, mistake: :bad_date }
 }

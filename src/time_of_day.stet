@@ -3,24 +3,21 @@
 // Each `skip` function returns the text that follows, or none if the text begins with something
 // else.
 import unicode
+import ./cells
 
 const clock_bytes = ascii_set("0123456789:.+-Z")
 const meridiems: List<Text> = ["am", "pm", "a.m.", "p.m."]
 const zone_names: List<Text> = ["Z", "UTC", "GMT"]
 
-// Skips a time that a T joins to its date, the date's closing quotes, and the separators after
-// them.
-pub fn skip_joined(text: Str) -> Str? {
-  skip_separators((try skip_parts(text)).trim_start_chars("\""))
-}
+// Skips a time that has no quotes, and the separators after it.
+pub fn skip(text: Str) -> Str? { cells.skip_separators(try skip_parts(text)) }
 
-// Skips a time that stands apart, and the separators after it. If it opens with a quote, it has to
-// fill the quotes, or else they hold a name, such as "7pm club" or "10:15"" single".
+// Skips a time that stands apart, and the separators after it. If it's quoted, it has to fill the
+// quotes, or else they hold a name, such as "7pm club" or "10:15"" single".
 pub fn skip_cell(text: Str) -> Str? {
   cell = trim_spaces(text)
-  inside = cell.strip_prefix("\"") else return skip_word_end(try skip_parts(cell))
-  rest = trim_spaces(try skip_parts(trim_spaces(inside)))
-  skip_separators(try rest.strip_prefix("\""))
+  (inside, rest) = cells.split_quoted(cell) else return skip(cell)
+  if skip_parts(inside) == "" { rest } else { none }
 }
 
 // Skips a clock time or a bare hour, then am or pm, which a bare hour needs, and then any zone.
@@ -47,13 +44,13 @@ fn is_bare_hour(clock: Str) -> Bool {
 }
 
 fn skip_meridiem(text: Str) -> Str? {
-  (word, rest) = try split_word(trim_spaces(text))
+  (word, rest) = split_word(trim_spaces(text))
   if meridiems.any(meridiem => word.equals_no_case_ascii(meridiem)) { rest } else { none }
 }
 
 fn skip_zone(text: Str) -> Str? {
   (spaces, zone_onward) = unicode.split_prefix_where(text, is_space)
-  (word, rest) = try split_word(zone_onward)
+  (word, rest) = split_word(zone_onward)
   if not spaces.is_empty() and is_zone(word) { rest } else { none }
 }
 
@@ -64,23 +61,11 @@ fn is_zone(word: Str) -> Bool {
   }
 }
 
-// Splits off the first word, without its closing quote. A word with a quote inside it gives none.
-fn split_word(text: Str) -> (Str, Str)? {
-  (word, rest) = unicode.split_prefix_where(text, char => char != '"' and not is_separator(char))
-  if skip_word_end(rest) is none { none } else { (word, rest) }
-}
-
-// The quote closes a cell that holds a time, alone or with its date.
-fn skip_word_end(text: Str) -> Str? { skip_separators(text.trim_prefix("\"")) }
-
-// The end of the line counts as a separator.
-fn skip_separators(text: Str) -> Str? {
-  (gap, rest) = unicode.split_prefix_where(text, is_separator)
-  if gap.is_empty() and not rest.is_empty() { none } else { rest }
+fn split_word(text: Str) -> (Str, Str) {
+  unicode.split_prefix_where(text, char => not cells.is_separator(char))
 }
 
 fn trim_spaces(text: Str) -> Str { unicode.split_prefix_where(text, is_space).1 }
 
 // A space may come inside a time, even a no-break one. The other separators end it.
 fn is_space(char: Char) -> Bool { char.is_space() and char != '\t' }
-fn is_separator(char: Char) -> Bool { char.is_space() or char is ',' | ';' }
