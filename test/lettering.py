@@ -1,0 +1,65 @@
+#!/usr/bin/env python3
+"""Sets a poster's lettering in Liberation Serif, and checks that all of it has room."""
+import os
+import re
+import subprocess
+import xml.etree.ElementTree as ElementTree
+from collections import namedtuple
+from itertools import combinations
+
+SVG = "{http://www.w3.org/2000/svg}"
+HEM = 59
+
+# Hundredths of the font's size, as Chromium measures the upright face. Its italic is much the same.
+LETTERS = {
+    18: "'", 25: " ,.·", 28: "/:;ijlt", 33: "!()-Ifr’", 39: "Js", 41: '"', 44: "?acezé",
+    50: "0123456789#bdghknopquvxy–оö", 51: "д", 56: "FPS", 61: "ELTZÉ", 63: "м", 67: "BCR",
+    68: "Д", 69: "ж", 72: "ADGHKNOQUVXYwОÖ", 75: "ю", 77: "шщ", 78: "&m", 83: "%", 89: "MМ",
+    90: "Ж", 92: "@", 94: "W", 100: "…友達", 101: "ШЩ", 103: "Ю", 125: "🎻",
+}
+WIDTHS = {letter: width / 100 for width, letters in LETTERS.items() for letter in letters}
+
+Box = namedtuple("Box", "text left right top bottom")
+
+
+def boxes(element, x=0, y=0, scale=1, anchor="start"):
+    """Yields the place on the poster of each line of text, and of each of the key's swatches."""
+    for move, arguments in re.findall(r"(translate|scale)\((.*?)\)", element.get("transform", "")):
+        numbers = [float(number) for number in arguments.split()]
+        if move == "translate":
+            x, y = x + scale * numbers[0], y + scale * numbers[1]
+        else:
+            scale *= numbers[0]
+
+    anchor = element.get("text-anchor", anchor)
+    if element.tag == SVG + "text" and element.text:
+        size = scale * float(element.get("font-size"))
+        width = size * sum(WIDTHS[letter] for letter in element.text)
+        left = x + scale * float(element.get("x", 0)) - width * {"start": 0, "middle": 0.5, "end": 1}[anchor]
+        baseline = y + scale * float(element.get("y"))
+        yield Box(element.text, left, left + width, baseline - 0.7 * size, baseline)
+    if element.get("class") == "entry":
+        across, down, radius = (scale * float(element[0].get(name)) for name in ("cx", "cy", "r"))
+        yield Box("a swatch", x + across - radius, x + across + radius, y + down - radius, y + down + radius)
+    for child in element:
+        yield from boxes(child, x, y, scale, anchor)
+
+
+def check(names, title, months):
+    """The names take turns to win each month."""
+    turns = range(max(months, len(names)))
+    log = "".join(f"{2000 + at % months // 12}-{at % months % 12 + 1:02}-01 {names[at % len(names)]}\n" for at in turns)
+    command = [os.environ["PROGRAM"], "-", f"--title={title}"]
+    poster = ElementTree.fromstring(subprocess.run(command, input=log.encode(), stdout=subprocess.PIPE, check=True).stdout)
+
+    found = list(boxes(poster))
+    width = float(poster.get("viewBox").split()[2])
+    for box in found:
+        assert HEM < box.left and box.right < width - HEM, f"{box.text} runs off the cloth"
+    for one, other in combinations(found, 2):
+        is_apart = one.right < other.left or other.right < one.left or one.bottom < other.top or other.bottom < one.top
+        assert is_apart, f"{one.text} runs into {other.text}"
+
+
+check(["Ann"], "EVERYTHING I STOPPED DOING WHEN WE MOVED HOUSE", 1)
+check(["MONDAY MORNING MANAGEMENT MEETING", "WEDNESDAY MORNING SWIMMING CLUB"], "Calls", 12)
