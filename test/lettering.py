@@ -1,6 +1,7 @@
 #!/usr/bin/env python3
 """Sets a poster's lettering in Liberation Serif, and checks that all of it has room."""
 import os
+import random
 import re
 import subprocess
 import xml.etree.ElementTree as ElementTree
@@ -63,3 +64,14 @@ def check(names, title, months):
 
 check(["Ann"], "EVERYTHING I STOPPED DOING WHEN WE MOVED HOUSE", 1)
 check(["MONDAY MORNING MANAGEMENT MEETING", "WEDNESDAY MORNING SWIMMING CLUB"], "Calls", 12)
+
+# Text of any length, from letters of any few widths, on posters with few or many faces and months.
+rng = random.Random(1)
+for _ in range(150):
+    alphabet = "".join(rng.sample(list(LETTERS.values()), rng.randint(1, 3)))
+
+    def words(longest):
+        return "A" + "".join(rng.choices(alphabet, k=rng.randint(0, longest)))
+
+    names = [words(45) for _ in range(rng.choice([1, 2, 3, 4, 11, 40]))]
+    check(names, words(100), rng.choice([1, 8, 12, 17, 26, 27, 300]))
