@@ -36,7 +36,7 @@
 - Quotes count only where they make a whole cell, with any quote inside it doubled. Any others stay in the name, as in `"Help" and "Yesterday"`, and a date with an unpaired one is refused. Empty cells before the name are skipped, and a whole row may be quoted as one cell.
 - A zone counts only in capitals, and a bare hour may have a leading zero, as in `07pm`.
 - A date with a `T` and a time may be followed by a second time, such as a spreadsheet's own column. That's ignored too, so a name such as "7pm club" needs its quotes there as well.
-- Faces are in the order of their first mentions. A long name is cut short in print, and given in full when you point at its face.
+- Faces are in the order of their first mentions. A long name is cut short in print, and given in full when you point at its face. A name or title with wide letters is set smaller, to fit its place.
 - Every mention counts as a coat, even twice in a day. Only the top 28 show their thumbprints, and the rim gains a layer each time the coats double, up to 8.
 - The same log, options and seed always make the same poster. The default seed is 1.
 - A line ends at LF, CR LF, CR alone or any of Unicode's other line breaks, even inside quotes.

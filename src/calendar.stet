@@ -2,8 +2,9 @@
 import markup
 import time { Date, YearMonth }
 import ./batik { Batik }
-import ./drawing { fitted, number }
+import ./drawing { number }
 import ./key
+import ./lettering
 
 pub const height = 125.0
 
@@ -12,18 +13,20 @@ pub fn draw(batik: Batik, width: F64) -> Html {
   months = first.through(Date.from_day_number(batik.last_day).year_month())
   slot = min(width / F64(months.size), 170.0)
   left = (width - slot * F64(months.size)) / 2.0
+  columns = (slot / 7.0).to_int_clamped(1, 40)
 
   var parts = List<Html>()
   for bath in batik.baths {
     month = Date.from_day_number(bath.first).year_month()
     x = left + slot * F64(first.months_until(month))
     face = batik.faces[bath.dye]
-    shown = if slot >= 80.0 { fitted(face.name, (slot / 7.0).to_int_clamped(1, 40)) } else { "" }
+    name =
+      lettering.fit(if slot >= 80.0 { face.name } else { "" }, columns, size: 14, room: 0.96 * slot)
     parts.push("""
       <g class="bath" transform="translate({number(x, 2)} 0)"><title>{month}: {face.name}</title>
       <g transform="scale({number(slot / 100.0, 6)} 1)"><path d="M2 0H98Q70 22 50 66Q30 22 2 0" fill="{face.color}"/>
       <path d="M24 7H76Q59 22 50 44Q41 22 24 7" fill="none" stroke="#e6e2bd" stroke-width="2.6" stroke-linecap="round" stroke-dasharray="0 6.5"/></g>
-      <text x="{number(slot / 2.0)}" y="110" font-size="14" font-style="italic" opacity=".78">{shown}</text></g>
+      <text x="{number(slot / 2.0)}" y="110" font-size="{number(name.size)}" font-style="italic" opacity=".78">{name.text}</text></g>
 
       """)
   }

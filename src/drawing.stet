@@ -1,7 +1,6 @@
-// Points, numbers and lettering, as SVG wants them.
+// Points, numbers and swatches, as SVG wants them.
 import colors { Color }
 import markup
-import unicode
 import vectors { vec2 }
 
 pub type Point = vectors.Vec2<F64>
@@ -14,11 +13,6 @@ pub fn pair(point: Point, places: Int = 1) -> Text {
   "{number(point.x, places)} {number(point.y, places)}"
 }
 
-// Shortens text to fit a number of columns, and puts it on one line.
-pub fn fitted(text: Str, columns: Int) -> Text {
-  unicode.truncate(unicode.words(text).join(" "), columns)
-}
-
 // A drop of dye inside a ring of wax, which shows whose colour it is.
 pub fn swatch(center: Point, radius: F64, color: Color) -> Html {
   """
@@ -27,4 +21,3 @@ pub fn swatch(center: Point, radius: F64, color: Color) -> Html {
 }
 
 expect pair(at(1.26, -0.01)) == "1.3 0"
-expect fitted("The voice\tin the fog", 12) == "The voice i…"

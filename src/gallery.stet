@@ -2,8 +2,9 @@
 import markup
 import ./batik { Batik, Face }
 import ./crackle
-import ./drawing { Point, at, fitted, number, pair }
+import ./drawing { Point, at, number, pair }
 import ./expression
+import ./lettering
 import ./mask { Mask, uniform }
 import ./wax
 
@@ -69,6 +70,7 @@ fn portrait(batik: Batik, id: Size, seed: Int) -> Html {
   face = batik.faces[id]
   var rng = mask.generator(face.name, seed)
   shape = Mask(edit rng)
+  name = lettering.fit(face.name, columns: 26, size: 25, room: cell_width - 12.0)
   """
     <title>{face.name}</title>
     <g transform="rotate({number(shape.lean)})">
@@ -76,7 +78,7 @@ fn portrait(batik: Batik, id: Size, seed: Int) -> Html {
     {wax.draw(shape, face.coats, id, edit rng)}
     {expression.draw(shape, face.mood(), batik.successor_color(face))}
     {crackle.draw(batik, face, shape, rng)}</g>
-    <text y="240" font-size="25" font-style="italic" text-anchor="middle">{fitted(face.name, 26)}</text>
+    <text y="240" font-size="{number(name.size)}" font-style="italic" text-anchor="middle">{name.text}</text>
     """
 }
 

@@ -3,7 +3,8 @@ import markup
 import time { Date, DayNumber }
 import ./batik { Face }
 import ./cracks { Crack }
-import ./drawing { at, fitted, number }
+import ./drawing { at, number }
+import ./lettering
 
 const row_height = 56.0
 const column_width = 466.0
@@ -25,9 +26,10 @@ pub fn draw(faces: [Face], width: F64) -> Html {
   for place, face in faces {
     x = F64(place % columns) * column_width
     y = F64(place / columns) * row_height
+    name = lettering.fit(face.name, columns: 34, size: 20, room: column_width - 46.0)
     entries.push("""
       <g class="entry" transform="translate({number(x)} {number(y)})">{drawing.swatch(at(12, 24), 10, face.color)}
-      <text x="34" y="20" font-size="20">{fitted(face.name, 34)}</text>
+      <text x="34" y="20" font-size="{number(name.size)}">{name.text}</text>
       <text x="34" y="41" font-size="17" font-style="italic" opacity=".78">{fracture(face)}</text></g>
 
       """)

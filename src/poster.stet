@@ -1,12 +1,12 @@
 // Lays out the poster, from the title at the top to the key at the foot.
 import markup
-import unicode
 import ./batik { Batik }
 import ./calendar
 import ./cloth
-import ./drawing { fitted, number }
+import ./drawing { number }
 import ./gallery
 import ./key
+import ./lettering
 
 const width = 1600.0
 const margin = 110.0
@@ -39,13 +39,12 @@ pub fn draw(batik: Batik, title: Str, seed: Int) -> Text {
 }
 
 fn heading(batik: Batik, title: Str) -> Html {
-  shown = fitted(title, 90)
-  size = min(76.0, 2.0 * inner_width / F64(max(1, unicode.display_width(shown))))
+  shown = lettering.fit(title, columns: 90, size: 76, room: inner_width)
   coats = batik.faces.sum(face => face.coats).with_noun("coat", "coats")
   cracks = batik.faces.sum(face => face.cracks.size).with_noun("crack", "cracks")
   """
     <g text-anchor="middle">
-    <text x="{width / 2.0}" y="168" font-size="{number(size)}">{shown}</text>
+    <text x="{width / 2.0}" y="168" font-size="{number(shown.size)}">{shown.text}</text>
     <text x="{width / 2.0}" y="216" font-size="23" font-style="italic" opacity=".8">{key.span(batik.first_day, batik.last_day)} · {coats} of wax · {cracks}</text>
     </g>
     """
