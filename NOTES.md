@@ -3,6 +3,9 @@
 ## Open questions about the spec
 - **If I come back to a name on the log's last date, does that day's stain stay?** It's taken not to. That day had counted as silent, and rules 1 and 6 can't both hold of it, so rule 1 wins, as it does for any backdated mention. With Ann on 20 January and Bo on 1 March, adding Ann on 1 March removes her March stain. A crack that opened on that very day goes too. Not counting the last date as silent would avoid this, and make every open crack a day shorter.
 - **Should a name keep its colour as the log grows?** It's taken not to have to. The clearest colours go to the names that dominated most months, so one more mention can swap two names' colours all over the poster. A finished month's stain stays the same name's.
+- **Should a note after a name, or a time in another form, make a new face?** It does, without warning, and the true face can then crack. `Ann,birthday`, `Ann # birthday`, `09:30 CEST Ann`, `09:30:15,123 Ann` and `9.30 Ann` are each someone other than Ann. So is Ann with an invisible character, and `IŞIK` isn't `Işık`. Reading only the second column would mend the first, but would cut an unquoted `Lee, Ann` short.
+- **Is "farther" measured along a crack?** It's taken to be. A crack wanders and turns at the rim, so a longer one can end nearer to its root, as the crow flies.
+- **Should a date far from all the others be refused?** It's taken not to be. So one mistyped year, such as 2926, ends the story then, and every other face stares.
 - **Is a time that a `T` joins to its date the name, if nothing follows?** It's taken not to be. `2026-03-01T09:30 PM` is refused for having no name, as `2026-03-01T09:30` is.
 - **Does a no-break space end a time, as well as come inside one?** It's taken to, so one between `9:30` and `Ann` gives Ann.
 - **Should `--out` refuse to replace any file that reads as a log?** It's taken not to, and only protects the file that this run reads. So `cat calls | silence - -o calls` replaces the log with a poster, since a pipe doesn't say where it came from. So does `silence -o calls`, or standard input that's partly read or opened with `<>`.
@@ -27,7 +30,7 @@
 - A tie for a month goes to the name that was mentioned latest in it. On the same day, it goes to the face that comes later on the poster.
 - The log's last month is judged by its mentions so far. Adding more in that month can change its colour, and so its stains' colour.
 - A month with no mentions is clear water. What it leaves bare takes the next dye, or stays grey if the crack is sealed first.
-- On a poster of up to 500 names, each has a colour of its own. With more, a few can share one.
+- On a poster of up to 500 names, each has a colour of its own, though from about 30 some are hard to tell apart. With more, a few can share one.
 - A name can dye its own crack, if it dominated a month in which that lay open.
 - A poster has one scale, set by its longest gap, or by 12 times `--silence` if that's more. So lengths can't be compared between posters.
 - Of equally long silences, the key gives the latest.

@@ -12,7 +12,7 @@ Turns a dated log into an SVG batik poster. Each name is a face of wax, and each
 
 Open the poster in a browser, or anything else that draws SVG filters. In a browser, point at a crack to see its dates. `--help` lists the options. To pipe a log in, name it as `-`.
 
-A log has one mention on each line, in any order: a date such as `2026-03-04`, then a space, tab, comma or semicolon, and then the name. A time after the date is ignored, as are blank lines, `#` comments and a heading such as `date,name`. So a two-column CSV file works.
+A log has one mention on each line, in any order: a date such as `2026-03-04`, then a space, tab, comma or semicolon, and then the name. A time after the date is ignored, as are blank lines, lines that begin with `#` and a heading such as `date,name`. So a two-column CSV file works.
 
 A time can have these forms, and the date stays as written whatever the zone:
 - A clock time, such as `9:30`, `09:30:15.5Z` or `09:30-08:00`. A `T` may join it to the date.
@@ -34,7 +34,7 @@ It exits with 1 for a bad line or an empty log, with 2 for a bad option or a log
 - Gathering mentions under their names loses none and invents none, and no name gets two faces. A face has a coat for each mention.
 - Each crack on a face is one whole long silence of that name, with no mention inside it. No long silence is missed or cracked twice.
 - A face is asleep exactly when it has no crack, and staring exactly when it has an open one.
-- On one scale, a longer gap is given a strictly longer reach, and no crack is too long for its poster's scale.
+- On one scale, a longer gap is given a longer crack, measured along its trunk, though the difference may be too small to see. No crack is too long for its poster's scale.
 - Each calendar month with a mention has one bath, and no other month has any. Its dye is the name that was mentioned most in it. A tie goes to the one mentioned latest, and then to the later face.
 - A crack has a stain from each bath during which it lay open, and from no other. Each stain ends at the last day that the crack lay open in that bath, and none hides another. Only a tip that ends in clear water is left bare.
 - If mentions are added after a log's last date, and the faces' order and `--silence` stay the same, every crack and stain is still there. A finished month's stain has the same name's dye, and ends on the same day. One from the log's last month may spread, or pass to another name. A mention on or before the last date isn't covered, and can remove a stain (see NOTES.md).
@@ -43,13 +43,13 @@ It exits with 1 for a bad line or an empty log, with 2 for a bad option or a log
 The proofs rely on Stet's library for the calendar and for which spellings are one name. They don't say that the program never panics.
 
 **Only tested:**
-- Reading the log's text and printing it back. Combinations of the time forms are tried in each layout of a line, and awkward names are printed and read back.
+- Reading the log's text and printing it back. Combinations of the time forms are tried in each layout of a line, as are line endings and ways of quoting cells. Awkward names are printed and read back.
 - The order of the faces, and that later mentions keep it. Which colour each name gets, and the colour of an open eye.
-- The options, the exit codes and saving.
-- All of the drawing. test/measure.py reads finished posters and compares them with a day-by-day model. It checks that longer gaps are drawn longer, where each stain ends along its crack, and that cracks lie on their own faces and above the wax. It also checks who won each month, the calendar, the heading and the key.
+- The options, the exit codes, saving, and that `--out` leaves the log alone.
+- All of the drawing. test/measure.py reads finished posters and compares them with a day-by-day model. It checks that longer gaps are drawn longer, where each stain ends along its crack, and that cracks lie on their own faces and above the wax. It also checks who won each month, the calendar, the heading and the key. test/lettering.py checks that titles and names have room, in Liberation Serif alone.
 
 How the poster looks was judged by eye, in Chromium alone.
 
 **Checked at run time,** where not proved: indexes, arithmetic, and that days and baths are in order.
 
-There's no limit on a log's size. A million mentions of 50 names take about a second. The file grows with the cracks, so 10,000 abandoned names make 500 MB, which is more than a viewer is likely to open.
+There's no limit on a log's size. A million mentions of 50 names take about a second. The file grows with the cracks, so 10,000 abandoned names can make 500 MB, which is more than a viewer is likely to open.

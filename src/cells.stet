@@ -10,7 +10,7 @@ pub fn skip_separators(text: Str) -> Str? {
 }
 
 // If the text begins with a quoted cell, returns what that holds, and the cells that follow it.
-// A doubled quote stands for one, and the first single quote has to end the cell.
+// A doubled quote stands for one, and the first one that isn't doubled has to end the cell.
 pub fn split_quoted(text: Str) -> (Text, Str)? {
   inside = try text.strip_prefix("\"")
   var end = try inside.find('"')
