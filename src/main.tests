@@ -70,6 +70,17 @@ test "a refused run says why, and leaves the files alone" with scenarios {
   })
 }
 
+const not_a_poster = refusal(2, "--out won't overwrite what isn't a poster")
+
+test "a slip of --out doesn't destroy the log" with scenarios {
+  with_tool(() => {
+    expect run_command("-o calls") == not_a_poster
+    expect run_command("- -o calls", input: calls) == not_a_poster
+    expect run_command("- --print-log -o calls", input: "2026-05-01 Cy\n") == not_a_poster
+    expect read_file("calls") == calls
+  })
+}
+
 test "whatever fails, a saved poster is the old one or the new one" with scenarios {
   with_tool(() => check_all_or_nothing("calls -o old.svg"))
 }
