@@ -1,10 +1,15 @@
 // These tests run the real main on a simulated machine.
-import server/scenarios { CommandResult, check_all_or_nothing, read_file, run_command }
+import file_details
+import server/scenarios {
+  CommandResult, check_all_or_nothing, main_host, read_file, read_file_bytes, run_command,
+  write_file,
+}
 
 const calls = "2026-01-01 Ann\n2026-02-01 Ann\n2026-02-10 Bo\n2026-02-20 Bo\n"
+const old_poster = "<svg xmlns=\"http://www.w3.org/2000/svg\"></svg>\n"
 
 fn with_tool(scene: fn()) {
-  scenarios.run(main, autostart: false, files: [("calls", calls), ("old.svg", "old")], scene)
+  scenarios.run(main, autostart: false, files: [("calls", calls), ("old.svg", old_poster)], scene)
 }
 
 fn refusal(exit_code: u8, message: Str) -> CommandResult {
@@ -66,7 +71,7 @@ test "a refused run says why, and leaves the files alone" with scenarios {
     expect run_command("calls -o ./calls") == refusal(2, "--out would overwrite the log")
     expect run_command("calls --silence 0").exit_code == 2
     expect run_command("calls -o nowhere/poster.svg").exit_code == 3
-    expect read_file("calls") == calls and read_file("old.svg") == "old"
+    expect read_file("calls") == calls and read_file("old.svg") == old_poster
   })
 }
 
@@ -78,6 +83,51 @@ test "a slip of --out doesn't destroy the log" with scenarios {
     expect run_command("- -o calls", input: calls) == not_a_poster
     expect run_command("- --print-log -o calls", input: "2026-05-01 Cy\n") == not_a_poster
     expect read_file("calls") == calls
+  })
+}
+
+// How a file may begin. Random bytes alone would never come near a poster's start.
+table Opening | text: Str {
+  nothing     | ""
+  poster      | "<svg"
+  cut_short   | "<sv"
+  capitals    | "<SVG"
+  indented    | " <svg"
+  marked      | "\u{feff}<svg"
+  declared    | "<?xml version=\"1.0\"?><svg"
+  log         | "2026-01-01 <svg"
+}
+
+test "--out replaces a file only if it's empty or begins as a poster does" (
+  opening: Opening,
+  rest: List<u8>,
+) with scenarios {
+  contents = concat([opening.text, rest])
+  with_tool(() => {
+    for command in ["calls", "-", "calls --print-log", "--print-log"] {
+      write_file("target", contents)
+      saved = run_command("{command} -o target", input: calls)
+      if contents.is_empty() or contents.starts_with("<svg") {
+        expect saved == CommandResult {}
+        expect read_file("target") == run_command(command, input: calls).stdout
+      } else {
+        expect saved == not_a_poster
+        expect read_file_bytes("target") == contents
+      }
+    }
+  })
+}
+
+test "--out leaves alone a file that it can't read" with scenarios {
+  contents = each(old_poster, calls, "")
+  with_tool(() => {
+    write_file("locked", contents)
+    main_host().edit_disk(disk => {
+      with Fs, Disk, FileInfo, FileControl = edit disk { file_details.chmod("locked", 0o200) }
+    })
+
+    expect run_command("calls -o locked") == not_a_poster
+    expect read_file("locked") == contents
   })
 }
 

@@ -10,13 +10,16 @@ ln -s calls soft
 ln -s . here
 names="calls ./calls hard soft here/calls $PWD/calls"
 
-# Saves to $out from a log that's given in one of three ways, and prints the exit code.
+# Saves to $out from a log that's given in one of these ways, and prints the exit code.
 save() {
   code=0
   case $way in
     named) "$PROGRAM" "$log" -o "$out" $option ;;
     redirected) "$PROGRAM" - -o "$out" $option < "$log" ;;
     device) "$PROGRAM" /dev/stdin -o "$out" $option < "$log" ;;
+    piped) cat "$out" | "$PROGRAM" - -o "$out" $option ;;
+    shared) "$PROGRAM" - -o "$out" $option <> "$out" ;;
+    invented) "$PROGRAM" -o "$out" $option ;;
   esac 2> err || code=$?
   echo "$code"
 }
@@ -36,10 +39,21 @@ for way in named redirected device; do
         [ "$code" = 2 ] && grep -q 'would overwrite the log' err || complain "exit code $code"
       done
 
-      # Any other file may be replaced, even one that holds the same text.
-      out=twin
-      cp original twin
-      [ "$(save)" = 0 ] && cmp -s twin expected || complain 'the output is wrong'
+      out=poster
+      echo '<svg></svg>' > poster
+      [ "$(save)" = 0 ] && cmp -s poster expected || complain 'the output is wrong'
+    done
+  done
+done
+
+# Nor is it replaced by a run that doesn't read it, or can't tell that it does.
+log=twin
+for way in named redirected device piped shared invented; do
+  for option in '' --print-log; do
+    for out in $names; do
+      code=$(save)
+      cmp -s "$out" original || complain 'the log was overwritten'
+      [ "$code" = 2 ] && grep -q "overwrite what isn't a poster" err || complain "exit code $code"
     done
   done
 done
