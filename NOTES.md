@@ -8,7 +8,6 @@
 - **Should a date far from all the others be refused?** It's taken not to be. So one mistyped year, such as 2926, ends the story then, and every other face stares.
 - **Is a time that a `T` joins to its date the name, if nothing follows?** It's taken not to be. `2026-03-01T09:30 PM` is refused for having no name, as `2026-03-01T09:30` is.
 - **Does a no-break space end a time, as well as come inside one?** It's taken to, so one between `9:30` and `Ann` gives Ann.
-- **Should `--out` refuse to replace any file that reads as a log?** It's taken not to, and only protects the file that this run reads. So `cat calls | silence - -o calls` replaces the log with a poster, since a pipe doesn't say where it came from. So does `silence -o calls`, or standard input that's partly read or opened with `<>`.
 
 ## Rules that must always hold
 1. Every crack stands for a real gap: I never mentioned that name on any day of it.
@@ -20,6 +19,7 @@
 7. The key gives the true dates of each face's longest silence.
 8. A printed log reads back as the same mentions.
 9. A time in one of README.md's forms never changes a mention's day or whose it is. Only an unquoted name that begins like part of a time can be misread.
+10. `--out` never replaces a file that holds anything but an SVG picture, which it knows by the opening `<svg`.
 
 ## Other rules
 - A long silence is 14 days without a mention, for every name alike, and `--silence` changes it.
@@ -45,3 +45,5 @@
 - A line ends at LF, CR LF, CR alone or any of Unicode's other line breaks, even inside quotes.
 - One bad line refuses the whole log, since skipping it could invent a silence.
 - `--out` never overwrites the log, whether that's named or redirected in with `<`, and saves all of the poster or none of it.
+- `--out` looks at the old file just before it saves, so a bad log is reported first. A path that can't be looked up at all, such as a loop of links, is a failure and isn't written.
+- `--out /dev/stdout` and `/dev/stderr`, also spelled with `/dev/fd` or `/proc/self/fd`, add to their stream wherever it leads. Any other link to a stream is judged by the file that it leads to.

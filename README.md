@@ -12,6 +12,8 @@ Turns a dated log into an SVG batik poster. Each name is a face of wax, and each
 
 Open the poster in a browser, or anything else that draws SVG filters. In a browser, point at a crack to see its dates. `--help` lists the options. To pipe a log in, name it as `-`.
 
+`--out` (`-o`) replaces a file only if that's empty or begins with `<svg`, so a slip can't destroy your log. It leaves alone any other file, or one that it can't read, even through a link. That goes for `--print-log` too, so remove an old printed log before you save another in its place.
+
 A log has one mention on each line, in any order: a date such as `2026-03-04`, then a space, tab, comma or semicolon, and then the name. A time after the date is ignored, as are blank lines, lines that begin with `#` and a heading such as `date,name`. So a two-column CSV file works.
 
 A time can have these forms, and the date stays as written whatever the zone:
@@ -21,7 +23,7 @@ A time can have these forms, and the date stays as written whatever the zone:
 
 An `am`, `pm` or zone must end its word, so `9:30 Amy` is Amy. A comma, semicolon or tab ends the time, so `9:30,PM briefing` is "PM briefing". The time may be quoted as a spreadsheet's cell, alone or with its date, and a time with nothing after it is the name. Put quotes around a name that begins like part of a time, such as `"7pm club"`, to keep it whole. `--print-log` shows how a log was read.
 
-It exits with 1 for a bad line or an empty log, with 2 for a bad option or a log that can't be read, and with 3 if the poster can't be written.
+It exits with 1 for a bad line or an empty log, with 2 for a bad option, a log that can't be read or a file that it won't overwrite, and with 3 if the poster can't be written.
 
 ## Reading the poster
 - A **sleeping** face never cracked. A **heavy-lidded** one cracked and was mended. A **staring** one still lies open.
@@ -40,12 +42,14 @@ It exits with 1 for a bad line or an empty log, with 2 for a bad option or a log
 - If mentions are added after a log's last date, and the faces' order and `--silence` stay the same, every crack and stain is still there. A finished month's stain has the same name's dye, and ends on the same day. One from the log's last month may spread, or pass to another name. A mention on or before the last date isn't covered, and can remove a stain (see NOTES.md).
 - The fracture chosen for the key is the face's longest, and the latest of equals.
 
+It's also proved that the program writes to no file but through `--out`, and only after its check of that path has passed. The check itself is only tested, and can't see a file that another program puts there during the save.
+
 The proofs rely on Stet's library for the calendar and for which spellings are one name. They don't say that the program never panics.
 
 **Only tested:**
 - Reading the log's text and printing it back. Combinations of the time forms are tried in each layout of a line, as are line endings and ways of quoting cells. Awkward names are printed and read back.
 - The order of the faces, and that later mentions keep it. Which colour each name gets, and the colour of an open eye.
-- The options, the exit codes, saving, and that `--out` leaves the log alone.
+- The options, the exit codes, saving, and which files `--out` may replace.
 - All of the drawing. test/measure.py reads finished posters and compares them with a day-by-day model. It checks that longer gaps are drawn longer, where each stain ends along its crack, and that cracks lie on their own faces and above the wax. It also checks who won each month, the calendar, the heading and the key. test/lettering.py checks that titles and names have room, in Liberation Serif alone.
 
 How the poster looks was judged by eye, in Chromium alone.

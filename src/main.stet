@@ -25,6 +25,10 @@ Options is cli.Cli {
   log as "LOG", out as "-o --out FILE", silence as "--silence DAYS"
 }
 
+// Nothing is saved to a path that hasn't just been looked at, and found safe.
+claim before io.save_or_print(out, _) { last is_safe_to_write(out) returned true }
+claim never uses files except [files.read, io.save_or_print]
+
 data Failure { exit_code: u8, message: Text }
 
 fn read_log(file: cli.FileOrDash, out: Path?) -> Logbook {
@@ -60,6 +64,30 @@ fn refuse_to_overwrite(log: io.Stat, out: Path?) {
   }
 }
 
+// These are added to and never replaced, even if the shell has pointed them at a file.
+const standard_streams: List<Text> = [
+  "/dev/stdout", "/dev/fd/1", "/proc/self/fd/1", "/dev/stderr", "/dev/fd/2", "/proc/self/fd/2",
+]
+
+// Whether writing here can lose nothing but an old poster.
+fn is_safe_to_write(out: Path?) -> Bool {
+  path = out else return true
+  if standard_streams.has(path.display()) { return true }
+  target = io.stat(path) else return true
+  if target.kind is not :file { return true }
+
+  opening = io.open(path).reader(max_bytes: "<svg".size).read_all() catch _ { return false }
+  opening.is_empty() or opening.starts_with("<svg")
+}
+
+fn save(out: Path?, output: Str) {
+  if not is_safe_to_write(out) {
+    fail Failure { exit_code: 2, message: "--out won't overwrite what isn't a poster" }
+  }
+
+  io.save_or_print(out, add => add(output))
+}
+
 fn default_title(options: Options) -> Text {
   if options.log is none { "The Keeper’s Final Year" } else { "Where the Silence Cracked" }
 }
@@ -79,7 +107,7 @@ fn run(options: Options) {
     poster.draw(batik.make(log, options.silence), title, options.seed)
   }
 
-  io.save_or_print(out, add => add(output)) catch e {
+  save(out, output) catch io.Error(e) {
     fail Failure { exit_code: 3, message: "couldn't write the output: {e}" }
   }
 }
