@@ -364,3 +364,36 @@ test "a date with an unpaired quote is refused" {
   line = each(`"2026-03-01,Ann`, `2026-03-01",Ann`, `"2026-03-01T09:30 Ann`)
   expect parse(line) fails BadLine { number: 1, mistake: :bad_date }
 }
+
+test "a column of notes doesn't split a friend" {
+  rows = [
+    "date,time,name,note",
+    "2026-03-01,,Ann,",
+    "2026-03-08,7pm,Ann,birthday",
+    `2026-03-15,,Ann,"flat, at last",12`,
+    `"2026-03-22","9:30 PM","Ann","said ""hello"""`,
+    "2026-03-29 9:30,Ann,,",
+    `2026-04-05,Ann,her 12" single`,
+    "",
+  ]
+  expect reread(rows.join("\r\n")) == """
+    2026-03-01 Ann
+    2026-03-08 Ann
+    2026-03-15 Ann
+    2026-03-22 Ann
+    2026-03-29 Ann
+    2026-04-05 Ann
+
+    """
+}
+
+test "the mark before a name is the one that ends it" {
+  expect reread(`2026-04-01,"Lee, Ann",moved house`) == "2026-04-01 Lee, Ann\n"
+  expect reread("2026-04-02 Lee, Ann") == "2026-04-02 Lee, Ann\n"
+  expect reread("2026-04-03;Lee, Ann;12") == "2026-04-03 Lee, Ann\n"
+  expect reread("2026-04-04\tLee, Ann\t12") == "2026-04-04 Lee, Ann\n"
+  expect reread("2026-04-05,Lee, Ann") == "2026-04-05 Lee\n"
+  expect reread("2026-04-06, Lee , by post") == "2026-04-06 Lee\n"
+  expect reread("2026-04-07 9:30 Prelude #3, slowly") == "2026-04-07 Prelude #3, slowly\n"
+  expect reread("2026-04-08,Tea; toast,burnt") == "2026-04-08 Tea; toast\n"
+}

@@ -150,3 +150,11 @@ test "a friend who is called at any time of day has one sleeping face" with scen
     expect poster.stdout.count(">never cracked</text>") == 1
   })
 }
+
+test "a friend with a column of notes has one sleeping face" with scenarios {
+  with_tool(() => {
+    log = "2026-03-01,Ann,\n2026-03-08,Ann,birthday\n2026-03-15,Ann,flat\n2026-03-22,Ann,\n"
+    svg = run_command("-", input: log).stdout
+    expect svg.count(`class="face"`) == 1 and svg.count(`class="crack"`) == 0
+  })
+}
