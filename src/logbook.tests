@@ -329,16 +329,18 @@ fn rows_of(cells: [Str], separator: Str) -> List<Text> {
   spellings(cells[0]).flat_map(first => rests.map(rest => "{first}{separator}{rest}"))
 }
 
-test "quoting any of a row's cells, or the whole row, never changes its mention" {
+test "quotes on a row's cells, or the whole row, only matter to a name that holds its mark" {
   separator = each(",", ";", "\t", ", ")
   name = each("Ann", "Lee, Ann", `12" single`, `"Help" and "Yesterday"`)
   date = each("2026-03-01", "2026-03-01 9:30 PM", "2026-03-01T09:30Z")
-  expected = gather([Mention { day: 20_513, name }])
   layouts: List<List<Str>> = [[], [""], ["", ""], ["", "7pm"], ["7pm", ""]]
   for between in layouts {
     // A second time is only ignored if a T joins the first to its date.
     if date.contains("PM") and between.has("7pm") { continue }
     for row in rows_of([date] + between + [name], separator) {
+      // Without quotes, this name is two of a comma's cells.
+      is_cut = separator.has(',') and row.ends_with("Lee, Ann")
+      expected = gather([Mention { day: 20_513, name: if is_cut { "Lee" } else { name } }])
       for line in spellings(row) { expect (line, parse(line)) == (line, expected) }
     }
   }
@@ -396,4 +398,83 @@ test "the mark before a name is the one that ends it" {
   expect reread("2026-04-06, Lee , by post") == "2026-04-06 Lee\n"
   expect reread("2026-04-07 9:30 Prelude #3, slowly") == "2026-04-07 Prelude #3, slowly\n"
   expect reread("2026-04-08,Tea; toast,burnt") == "2026-04-08 Tea; toast\n"
+}
+
+table Mark  | text: Str {
+  comma     | ","
+  semicolon | ";"
+  tab       | "\t"
+}
+
+// Whatever may come between the start of a line and the mark before its name.
+table Lead     | text: Str {
+  date         | "2026-03-01"
+  quoted_date  | `"2026-03-01"`
+  timed        | "2026-03-01 9:30 PM"
+  joined_time  | "2026-03-01T09:30Z"
+  quoted_time  | `"2026-03-01 9:30"`
+  time_cell    | "2026-03-01;7pm"
+  empty_cells  | `"2026-03-01","","9:30",""`
+  other_marks  | "2026-03-01,;\t"
+  quoted_marks | `"2026-03-01";,`
+  blank_cell   | "2026-03-01,\u{a0}"
+}
+
+table Padding | text: Str {
+  tight       | ""
+  space       | " "
+  no_break    | " \u{a0}"
+}
+
+table Person | written: Str {
+  ann        | "Ann"
+  listed     | "Lee, Ann"
+  meal       | "Tea; toast"
+  record     | `12" single`
+  songs      | `"Help" and "Yesterday"`
+  game       | "7"
+}
+
+// A note is built from what means something to the reader, and from any other text.
+type NotePart = mark(Mark) | quote | clock | meridiem | date | other(Text)
+
+fn note_of(parts: [NotePart]) -> Text {
+  texts = parts.map(part => match part {
+    :mark(mark) => "{mark.text}"
+    :quote => "\""
+    :clock => "9:30"
+    :meridiem => "pm"
+    :date => "2026-05-01"
+    :other(text) => unicode.words(text).join(" ")  // This leaves no line break.
+  })
+
+  texts.join("")
+}
+
+test "no cell after a name's changes a mention's day or whose it is" (
+  lead: Lead,
+  mark: Mark,
+  padding: Padding,
+  person: Person,
+  note: List<NotePart>,
+) {
+  name = person.written
+  expected = gather([Mention { day: 20_513, name }])
+  for cell in spellings(name) {
+    if cell == name and name.contains(mark.text) { continue }  // It would be two cells.
+    row = "{lead.text}{mark.text}{padding.text}{cell}{padding.text}"
+    noted = "{row}{mark.text}{note_of(note)}"
+
+    // A spreadsheet that expects another mark quotes the row whole, and adds its own cells.
+    for line in [row, noted, in_quotes(noted), "{in_quotes(row)},{note_of(note)}"] {
+      expect (line, parse(line)) == (line, expected)
+    }
+  }
+}
+
+test "with only spaces before it, a name is the whole rest of the line" {
+  name = each("Lee, Ann", "Tea; toast", "Ann,", `"Ann",birthday`)
+  lead = each("2026-03-01", `"2026-03-01"`, `"2026-03-01 9:30"`, "2026-03-01,9:30", `2026-03-01;""`)
+  expect parse("{lead} {name}") == gather([Mention { day: 20_513, name }])
+  expect reread("{lead} Ann\tLee") == "2026-03-01 Ann Lee\n"
 }
