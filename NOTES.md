@@ -20,6 +20,7 @@
 8. A printed log reads back as the same mentions.
 9. A time in one of README.md's forms never changes a mention's day or whose it is. Only an unquoted name that begins like part of a time can be misread.
 10. `--out` never replaces a file that holds anything but an SVG picture, which it knows by the opening `<svg`.
+11. Cells after a name's cell never change a mention's day or whose it is.
 
 ## Other rules
 - A long silence is 14 days without a mention, for every name alike, and `--silence` changes it.
@@ -35,8 +36,11 @@
 - A poster has one scale, set by its longest gap, or by 12 times `--silence` if that's more. So lengths can't be compared between posters.
 - Of equally long silences, the key gives the latest.
 - An open eye has the colour of the dye that holds most days of the face's worst fracture, or the face's own colour if that has no stain. Of dyes that hold equally many, it has the earliest.
-- Names that differ only in case or spacing are one name, spelled as on its first day. Everything after the date and time is the name, even a third CSV column.
+- Names that differ only in case or spacing are one name, spelled as on its first day.
 - Quotes count only where they make a whole cell, with any quote inside it doubled. Any others stay in the name, as in `"Help" and "Yesterday"`, and a date with an unpaired one is refused. Empty cells before the name are skipped, and a whole row may be quoted as one cell.
+- After a mark, a name is a quoted cell only if that same mark or the line's end follows its closing quote, spaces apart. So `2026-03-01,"Tea"; toast,burnt` is `"Tea"; toast`.
+- A mark before a time doesn't count for the name after it, so `2026-03-01,9:30 Ann,flat` is "Ann,flat".
+- A name's cell inside a quoted row ends with the row's quotes, so `"2026-03-01;Ann",12` is Ann.
 - A zone counts only in capitals, and a bare hour may have a leading zero, as in `07pm`.
 - A date with a `T` and a time may be followed by a second time, such as a spreadsheet's own column. That's ignored too, so a name such as "7pm club" needs its quotes there as well.
 - Faces are in the order of their first mentions. A long name is cut short in print, and given in full when you point at its face. A name or title with wide letters is set smaller, to fit its place.

@@ -14,7 +14,17 @@ Open the poster in a browser, or anything else that draws SVG filters. In a brow
 
 `--out` (`-o`) replaces a file only if that's empty or begins with `<svg`, so a slip can't destroy your log. It leaves alone any other file, or one that it can't read, even through a link. That goes for `--print-log` too, so remove an old printed log before you save another in its place.
 
-A log has one mention on each line, in any order: a date such as `2026-03-04`, then a space, tab, comma or semicolon, and then the name. A time after the date is ignored, as are blank lines, lines that begin with `#` and a heading such as `date,name`. So a two-column CSV file works.
+A log has one mention on each line, in any order: a date such as `2026-03-04`, then a space, tab, comma or semicolon, and then the name. A time after the date is ignored, as are blank lines, lines that begin with `#` and a heading such as `date,name`. So a CSV file works, even with more columns after the name.
+
+If a comma, semicolon or tab comes just before the name, spaces apart, the name is one cell. It ends at the next of that same mark, or at its closing quote if it's a quoted cell, and the cells after it are ignored. Of several marks before a name, the last counts. With only spaces before it, a name is the whole rest of the line. Empty cells before the name are skipped.
+
+| Line | Name |
+|-|-|
+| `2026-04-01,Ann,birthday` | Ann |
+| `2026-04-02 Lee, Ann` | Lee, Ann |
+| `2026-04-03;Lee, Ann;12` | Lee, Ann |
+| `2026-04-04,"Lee, Ann",12` | Lee, Ann |
+| `2026-04-05,Lee, Ann` | Lee |
 
 A time can have these forms, and the date stays as written whatever the zone:
 - A clock time, such as `9:30`, `09:30:15.5Z` or `09:30-08:00`. A `T` may join it to the date.
@@ -47,7 +57,7 @@ It's also proved that the program writes to no file but through `--out`, and onl
 The proofs rely on Stet's library for the calendar and for which spellings are one name. They don't say that the program never panics.
 
 **Only tested:**
-- Reading the log's text and printing it back. Combinations of the time forms are tried in each layout of a line, as are line endings and ways of quoting cells. Awkward names are printed and read back.
+- Reading the log's text and printing it back. Combinations of the time forms are tried in each layout of a line, as are line endings and ways of quoting cells. Generated notes are tried in the cells after a name. Awkward names are printed and read back.
 - The order of the faces, and that later mentions keep it. Which colour each name gets, and the colour of an open eye.
 - The options, the exit codes, saving, and which files `--out` may replace.
 - All of the drawing. test/measure.py reads finished posters and compares them with a day-by-day model. It checks that longer gaps are drawn longer, where each stain ends along its crack, and that cracks lie on their own faces and above the wax. It also checks who won each month, the calendar, the heading and the key. test/lettering.py checks that titles and names have room, in Liberation Serif alone.

@@ -23,7 +23,7 @@ pub table Mistake | message: Str {
 pub data BadLine { number: Int, mistake: Mistake }
 pub data EmptyLog {}
 
-const separators = ascii_set(" \t,;")
+const separators = ascii_set(" \t,;\n")  // The last is cells.quote_end.
 
 // Reads a whole log. One bad line refuses it, since a skipped mention could invent a silence.
 pub fn parse(source: [u8]) -> Logbook {
@@ -60,13 +60,13 @@ fn parse_mention(line: Str) -> Mention {
   rest = cells.skip_empty(after_date)
 
   // A time with nothing after it is the name.
-  cell = if time_of_day.skip_cell(rest) is some(after) and not after.is_empty() {
+  name_onward = if time_of_day.skip_cell(rest) is some(after) and not after.is_empty() {
     cells.skip_empty(after)
   } else {
     rest
   }
 
-  name = unicode.words(cells.unquote(cell)).join(" ")
+  name = unicode.words(cells.read_at(line, line.size - name_onward.size)).join(" ")
   if name.is_empty() { fail Mistake.no_name }
   Mention { day: date.day_number(), name }
 }

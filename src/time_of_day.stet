@@ -17,7 +17,7 @@ pub fn skip(text: Str) -> Str? { cells.skip_separators(try skip_parts(text)) }
 pub fn skip_cell(text: Str) -> Str? {
   cell = trim_spaces(text)
   (inside, rest) = cells.split_quoted(cell) else return skip(cell)
-  if skip_parts(inside) == "" { rest } else { none }
+  if skip_parts(inside) == "" { cells.skip_separators(rest) } else { none }
 }
 
 // Skips a clock time or a bare hour, then am or pm, which a bare hour needs, and then any zone.
@@ -68,4 +68,6 @@ fn split_word(text: Str) -> (Str, Str) {
 fn trim_spaces(text: Str) -> Str { unicode.split_prefix_where(text, is_space).1 }
 
 // A space may come inside a time, even a no-break one. The other separators end it.
-fn is_space(char: Char) -> Bool { char.is_space() and char != '\t' }
+fn is_space(char: Char) -> Bool {
+  char.is_space() and char != '\t' and char != Char(cells.quote_end)
+}
