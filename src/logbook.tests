@@ -478,3 +478,25 @@ test "with only spaces before it, a name is the whole rest of the line" {
   expect parse("{lead} {name}") == gather([Mention { day: 20_513, name }])
   expect reread("{lead} Ann\tLee") == "2026-03-01 Ann Lee\n"
 }
+
+test "an invisible mark doesn't split a friend, but a joiner is kept" {
+  lines = [
+    "2026-03-01 Ann",
+    "2026-03-08 \u{202a}Ann\u{202c}",
+    "\u{200e}2026-03-15 9:30\u{200e} PM Ann\u{200b}",
+    "\u{feff}# pasted",
+    "2026-03-22,\u{2068}\"An\u{ad}n\"\u{2069},late",
+    "2026-03-29 👩\u{200d}💻",
+  ]
+  expect reread(lines.join("\n"))
+    == "2026-03-01 Ann\n2026-03-08 Ann\n2026-03-15 Ann\n2026-03-22 Ann\n2026-03-29 👩\u{200d}💻\n"
+}
+
+test "invisible marks alone are a blank line, and no name" {
+  expect parse("2026-03-01 Ann\n\u{200b}\n2026-03-08 \u{200e}\n") fails BadLine {
+    number: 3,
+    mistake: :no_name,
+  }
+}
+
+expect parse("2026-03-01 Ann\n2026-03-08 Ann\u{200e}").subjects.size == 1
