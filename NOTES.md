@@ -20,7 +20,7 @@
 8. A printed log reads back as the same mentions.
 9. A time in one of README.md's forms never changes a mention's day or whose it is. Only an unquoted name that begins like part of a time can be misread.
 10. `--out` never replaces a file that holds anything but an SVG picture, which it knows by the opening `<svg`.
-11. Cells after a name's cell never change a mention's day or whose it is.
+11. Cells after a name's cell, and the invisible characters that README.md lists, never change a mention's day or whose it is.
 
 ## Other rules
 - A long silence is 14 days without a mention, for every name alike, and `--silence` changes it.

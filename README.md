@@ -33,6 +33,8 @@ A time can have these forms, and the date stays as written whatever the zone:
 
 An `am`, `pm` or zone must end its word, so `9:30 Amy` is Amy. A comma, semicolon or tab ends the time, so `9:30,PM briefing` is "PM briefing". The time may be quoted as a spreadsheet's cell, alone or with its date, and a time with nothing after it is the name. Put quotes around a name that begins like part of a time, such as `"7pm club"`, to keep it whole. `--print-log` shows how a log was read.
 
+These invisible characters are dropped wherever they are in a log: U+00AD, U+200B, U+200E, U+200F, U+202A to U+202E, U+2060, U+2066 to U+2069 and U+FEFF. All others are kept, such as the joiners that spelling and emoji need.
+
 It exits with 1 for a bad line or an empty log, with 2 for a bad option, a log that can't be read or a file that it won't overwrite, and with 3 if the poster can't be written.
 
 ## Reading the poster
@@ -57,7 +59,7 @@ It's also proved that the program writes to no file but through `--out`, and onl
 The proofs rely on Stet's library for the calendar and for which spellings are one name. They don't say that the program never panics.
 
 **Only tested:**
-- Reading the log's text and printing it back. Combinations of the time forms are tried in each layout of a line, as are line endings and ways of quoting cells. Generated notes are tried in the cells after a name. Awkward names are printed and read back.
+- Reading the log's text and printing it back. Combinations of the time forms are tried in each layout of a line, as are line endings and ways of quoting cells. Generated notes are tried in the cells after a name, and each invisible character at every place in a log. Awkward names are printed and read back.
 - The order of the faces, and that later mentions keep it. Which colour each name gets, and the colour of an open eye.
 - The options, the exit codes, saving, and which files `--out` may replace.
 - All of the drawing. test/measure.py reads finished posters and compares them with a day-by-day model. It checks that longer gaps are drawn longer, where each stain ends along its crack, and that cracks lie on their own faces and above the wax. It also checks who won each month, the calendar, the heading and the key. test/lettering.py checks that titles and names have room, in Liberation Serif alone.

@@ -28,7 +28,7 @@ const separators = ascii_set(" \t,;\n")  // The last is cells.quote_end.
 // Reads a whole log. One bad line refuses it, since a skipped mention could invent a silence.
 pub fn parse(source: [u8]) -> Logbook {
   var mentions = List<Mention>(), number = 0
-  plain = with_plain_endings(source.strip_prefix("\u{feff}") else source)
+  plain = with_plain_endings(without_invisibles(source))
   for bytes in plain.split('\n') {
     number += 1
     text = bytes.utf8() else fail BadLine { number, mistake: :not_utf8 }
@@ -40,6 +40,20 @@ pub fn parse(source: [u8]) -> Logbook {
   }
 
   gather(mentions)
+}
+
+// These come along with pasted text, and would split a name without showing why. The joiners,
+// U+200C and U+200D, aren't among them, since spelling and emoji need those.
+fn is_invisible(char: Char) -> Bool {
+  char is '\u{ad}' | '\u{200b}' | '\u{200e}' | '\u{200f}' | '\u{202a}'..='\u{202e}' | '\u{2060}'
+    | '\u{2066}'..='\u{2069}' | '\u{feff}'
+}
+
+// It stops at any bytes that aren't UTF-8, so that they can't close up into a character.
+fn without_invisibles(source: [u8]) -> List<u8> {
+  end = source.find_invalid_utf8() else source.size
+  text = source[..end].utf8() else panic("it's UTF-8 up to there")
+  concat([unicode.split_where(text, is_invisible).join(""), source[end..]])
 }
 
 // CR LF comes first, so that it ends one line and not two.
