@@ -51,10 +51,15 @@ pub fn open_first(line: Str) -> Text {
 // spaces alone, it's all the rest of the row.
 pub fn read_at(row: Str, start: Size) -> Text {
   gap = unicode.split_suffix_where(row[..start], is_separator).1
-  match gap.bytes.last_where(byte => marks.has(byte)) {
-    some(mark) => first_cell(row[start..].cut(quote_end).0, mark)
-    none => unquote(row[start..].split(quote_end).map(trim_separators).join(" "))
+  rest = row[start..]
+  if gap.bytes.last_where(byte => marks.has(byte)) is some(mark) {
+    return first_cell(rest.cut(quote_end).0, mark)
   }
+
+  if not rest.has(quote_end) { return unquote(rest) }
+
+  // It began inside the first cell's quotes, and runs on past them.
+  unquote(rest.split(quote_end).map(trim_separators).join(" "))
 }
 
 // Reads up to the first `mark`, or the first one after the closing quote of a quoted cell. Quotes

@@ -51,6 +51,7 @@ fn is_invisible(char: Char) -> Bool {
 
 // It stops at any bytes that aren't UTF-8, so that they can't close up into a character.
 fn without_invisibles(source: [u8]) -> List<u8> {
+  if source.is_ascii() { return copy source }
   end = source.find_invalid_utf8() else source.size
   text = source[..end].utf8() else panic("it's UTF-8 up to there")
   concat([unicode.split_where(text, is_invisible).join(""), source[end..]])
@@ -60,8 +61,8 @@ fn without_invisibles(source: [u8]) -> List<u8> {
 const other_endings: List<Text> = ["\r\n", "\r", "\u{b}", "\u{c}", "\u{85}", "\u{2028}", "\u{2029}"]
 
 // Ends every line with LF. Any other ending would pass for a space, and join two mentions.
-fn with_plain_endings(source: [u8]) -> List<u8> {
-  var plain = copy source
+fn with_plain_endings(take source: List<u8>) -> List<u8> {
+  var plain = source
   for ending in other_endings { plain = plain.replace(ending, "\n") }
   plain
 }

@@ -479,6 +479,12 @@ test "with only spaces before it, a name is the whole rest of the line" {
   expect reread("{lead} Ann\tLee") == "2026-03-01 Ann Lee\n"
 }
 
+test "a name that begins inside the first cell's quotes" {
+  expect reread(`"2026-03-01;Ann",12`) == "2026-03-01 Ann\n"
+  expect reread(`"2026-03-01 Ann",,`) == "2026-03-01 Ann\n"
+  expect reread(`"2026-03-01 Ann",Lee`) == "2026-03-01 Ann Lee\n"
+}
+
 test "an invisible mark doesn't split a friend, but a joiner is kept" {
   lines = [
     "2026-03-01 Ann",
