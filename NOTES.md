@@ -1,21 +1,17 @@
 # Notes
 
 ## Open questions about the spec
-- **If I come back to a name on the log's last date, does that day's stain stay?** It's taken not to. That day had counted as silent, and rules 1 and 6 can't both hold of it, so rule 1 wins, as it does for any backdated mention. With Ann on 20 January and Bo on 1 March, adding Ann on 1 March removes her March stain. A crack that opened on that very day goes too. Not counting the last date as silent would avoid this, and make every open crack a day shorter.
-- **Should a name keep its colour as the log grows?** It's taken not to have to. The clearest colours go to the names that dominated most months, so one more mention can swap two names' colours all over the poster. A finished month's stain stays the same name's.
-- **Should a note after a name, or a time in another form, make a new face?** It does, without warning, and the true face can then crack. `Ann,birthday`, `Ann # birthday`, `09:30 CEST Ann`, `09:30:15,123 Ann` and `9.30 Ann` are each someone other than Ann. So is Ann with an invisible character, and `IŞIK` isn't `Işık`. Reading only the second column would mend the first, but would cut an unquoted `Lee, Ann` short.
-- **Is "farther" measured along a crack?** It's taken to be. A crack wanders and turns at the rim, so a longer one can end nearer to its root, as the crow flies.
-- **Should a date far from all the others be refused?** It's taken not to be. So one mistyped year, such as 2926, ends the story then, and every other face stares.
-- **Is a time that a `T` joins to its date the name, if nothing follows?** It's taken not to be. `2026-03-01T09:30 PM` is refused for having no name, as `2026-03-01T09:30` is.
-- **Does a no-break space end a time, as well as come inside one?** It's taken to, so one between `9:30` and `Ann` gives Ann.
+- **May a note hold a line break, or bytes that aren't UTF-8?** It's taken not to, since a log is split into lines and checked before its cells are read. The log is refused by that line's number, unless the note's next line reads as a mention or a comment.
+- **Is a cell that holds only a time the name, if a note follows?** It's taken not to be, since `2026-03-01,7pm,flat` can't be told from a time and a name. So it's "flat", though `2026-03-01,7pm,` is "7pm". An empty name with a note after it likewise gives the note.
+- **Does a mark before a time count for a name after it?** It's taken not to, since it isn't just before the name. So `2026-03-01,9:30 Ann,flat` is "Ann,flat".
 
 ## Rules that must always hold
 1. Every crack stands for a real gap: I never mentioned that name on any day of it.
 2. Every long silence cracks the face, and a well-tended face stays blank and asleep.
-3. A longer gap always runs farther than a shorter one, on any face of the poster.
+3. A longer gap always runs farther than a shorter one, measured along the crack, on any face of the poster.
 4. A month's bath has the colour of the name that I mentioned most in that month.
 5. A bath's dye enters the cracks that lay open during it, and no others.
-6. Coming back to a name seals its crack, and never removes a stain.
+6. Coming back to a name after the log's last date seals its crack, and never removes a stain.
 7. The key gives the true dates of each face's longest silence.
 8. A printed log reads back as the same mentions.
 9. A time in one of README.md's forms never changes a mention's day or whose it is. Only an unquoted name that begins like part of a time can be misread.
@@ -24,7 +20,9 @@
 
 ## Other rules
 - A long silence is 14 days without a mention, for every name alike, and `--silence` changes it.
-- The story ends on the log's last date, and not today.
+- The story ends on the log's last date, and not today. A far-off date isn't refused, so one mistyped year makes every other face stare.
+- A mention on or before the log's last date corrects the record, and can remove a stain or a crack.
+- A name needn't keep its colour as the log grows. The clearest colours go to the names that dominated most months.
 - A second bath dyes only the stretch of a crack that has opened since, so colours sit side by side and never mix or hide each other.
 - A silence is the days strictly between two mentions, or from the day after the last mention to the log's last date. The time before a name's first mention isn't one.
 - A crack opens on its 14th silent day, or the day that `--silence` gives, and lies open through its last. A bath that ended before it opened leaves no stain.
@@ -39,8 +37,8 @@
 - Names that differ only in case or spacing are one name, spelled as on its first day.
 - Quotes count only where they make a whole cell, with any quote inside it doubled. Any others stay in the name, as in `"Help" and "Yesterday"`, and a date with an unpaired one is refused. Empty cells before the name are skipped, and a whole row may be quoted as one cell.
 - After a mark, a name is a quoted cell only if that same mark or the line's end follows its closing quote, spaces apart. So `2026-03-01,"Tea"; toast,burnt` is `"Tea"; toast`.
-- A mark before a time doesn't count for the name after it, so `2026-03-01,9:30 Ann,flat` is "Ann,flat".
 - A name's cell inside a quoted row ends with the row's quotes, so `"2026-03-01;Ann",12` is Ann.
+- A time that a `T` joins to its date is never the name, so `2026-03-01T09:30 PM` is refused. A no-break space ends a time, as any space does.
 - A zone counts only in capitals, and a bare hour may have a leading zero, as in `07pm`.
 - A date with a `T` and a time may be followed by a second time, such as a spreadsheet's own column. That's ignored too, so a name such as "7pm club" needs its quotes there as well.
 - Faces are in the order of their first mentions. A long name is cut short in print, and given in full when you point at its face. A name or title with wide letters is set smaller, to fit its place.
