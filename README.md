@@ -35,7 +35,7 @@ An `am`, `pm` or zone must end its word, so `9:30 Amy` is Amy. A comma, semicolo
 
 These invisible characters are dropped wherever they are in a log: U+00AD, U+200B, U+200E, U+200F, U+202A to U+202E, U+2060, U+2066 to U+2069 and U+FEFF. All others are kept, such as the joiners that spelling and emoji need.
 
-Three things can still make a second face, without warning:
+These can still make a second face, without warning:
 - A `#` after a name doesn't begin a comment, so `Ann # birthday` isn't Ann.
 - A time in another form is read as a name, or part of one, as in `9.30 Ann` and `09:30 CEST Ann`. In a column of its own, as in `2026-03-01,9.30,Ann`, it's the whole name.
 - Turkish capitals aren't matched with their small letters, so `IŞIK` isn't `Işık`.
