@@ -1,15 +1,15 @@
 # Notes
 
 ## Open questions about the spec
-- **May a note hold a line break, or bytes that aren't UTF-8?** It's taken not to, since a log is split into lines and checked before its cells are read. The log is refused by that line's number, unless the note's next line reads as a mention or a comment.
-- **Is a cell that holds only a time the name, if a note follows?** It's taken not to be, since `2026-03-01,7pm,flat` can't be told from a time and a name. So it's "flat", though `2026-03-01,7pm,` is "7pm". An empty name with a note after it likewise gives the note.
-- **Does a mark before a time count for a name after it?** It's taken not to, since it isn't just before the name. So `2026-03-01,9:30 Ann,flat` is "Ann,flat".
+- **Must the poster own up to hidden names?** It's taken not to. It speaks only of the names on it, so a month's "busiest name" is the busiest of those, and only the story's dates can show that there were others.
+- **Is a hidden name removed from the title, or from inside another name?** It's taken not to be. Hiding `Ann` leaves `--title "Calls to Ann"` and a face called "Ann's dog" as they are.
+- **Is a colour refused if it's hard to see, or close to another?** It's taken not to be. Only that exact colour is kept from other names, and a stain in `#4a4c40` looks like bare cloth.
 
 ## Rules that must always hold
-1. Every crack stands for a real gap: I never mentioned that name on any day of it.
-2. Every long silence cracks the face, and a well-tended face stays blank and asleep.
-3. A longer gap always runs farther than a shorter one, measured along the crack, on any face of the poster.
-4. A month's bath has the colour of the name that I mentioned most in that month.
+1. Every crack stands for a real gap: I never mentioned that name, under any of its spellings, on any day of it.
+2. Every silence that's long for a face cracks it, and a well-tended face stays blank and asleep.
+3. A longer gap always runs farther than a shorter one, measured along the crack, on any face of the poster, whatever their silences.
+4. A month's bath has the colour of the name that I mentioned most in that month, of those that are neither undyed nor hidden.
 5. A bath's dye enters the cracks that lay open during it, and no others.
 6. Coming back to a name after the log's last date seals its crack, and never removes a stain.
 7. The key gives the true dates of each face's longest silence.
@@ -17,35 +17,48 @@
 9. A time in one of README.md's forms never changes a mention's day or whose it is. Only an unquoted name that begins like part of a time can be misread.
 10. `--out` never replaces a file that holds anything but an SVG picture, which it knows by the opening `<svg`.
 11. Cells after a name's cell, and the invisible characters that README.md lists, never change a mention's day or whose it is.
+12. One name's settings never change the dates of another face's cracks.
+13. The printed story and the poster always agree.
+14. A hidden name has no face, month or coats, and appears nowhere in the SVG. Its mentions still count for the story's first and last dates.
+15. No other name gets a colour that the cast gives to one.
+16. The poster's wording is true under any cast. Its key gives each silence that differs from `--silence`, and marks the undyed names.
+17. Without a cast, nothing about casts shows on the poster or changes it.
 
 ## Other rules
-- A long silence is 14 days without a mention, for every name alike, and `--silence` changes it.
+- A long silence is 14 days without a mention, and `--silence` changes that for every name that has no `silence` in the cast.
 - The story ends on the log's last date, and not today. A far-off date isn't refused, so one mistyped year makes every other face stare.
 - A mention on or before the log's last date corrects the record, and can remove a stain or a crack.
-- A name needn't keep its colour as the log grows. The clearest colours go to the names that dominated most months.
+- A name needn't keep its colour as the log grows. Of the names that the cast gives no colour, those that dominated most months get the clearest. A cast's colour is kept from them even if its own name has no face.
 - A second bath dyes only the stretch of a crack that has opened since, so colours sit side by side and never mix or hide each other.
 - A silence is the days strictly between two mentions, or from the day after the last mention to the log's last date. The time before a name's first mention isn't one.
-- A crack opens on its 14th silent day, or the day that `--silence` gives, and lies open through its last. A bath that ended before it opened leaves no stain.
+- A crack opens on its 14th silent day, or the day that its face's `silence` or else `--silence` gives, and lies open through its last. A bath that ended before it opened leaves no stain.
 - A tie for a month goes to the name that was mentioned latest in it. On the same day, it goes to the face that comes later on the poster.
 - The log's last month is judged by its mentions so far. Adding more in that month can change its colour, and so its stains' colour.
-- A month with no mentions is clear water. What it leaves bare takes the next dye, or stays grey if the crack is sealed first.
+- A month with no mentions, or only those of undyed and hidden names, is clear water. What it leaves bare takes the next dye, or stays grey if the crack is sealed first.
 - On a poster of up to 500 names, each has a colour of its own, though from about 30 some are hard to tell apart. With more, a few can share one.
 - A name can dye its own crack, if it dominated a month in which that lay open.
-- A poster has one scale, set by its longest gap, or by 12 times `--silence` if that's more. So lengths can't be compared between posters.
+- A poster has one scale, set by its longest crack, or by 12 times `--silence` if that's more. So lengths can't be compared between posters.
 - Of equally long silences, the key gives the latest.
 - An open eye has the colour of the dye that holds most days of the face's worst fracture, or the face's own colour if that has no stain. Of dyes that hold equally many, it has the earliest.
-- Names that differ only in case or spacing are one name, spelled as on its first day.
+- Names that differ only in case or spacing are one name, spelled as in the cast, or else as on its first day.
 - Quotes count only where they make a whole cell, with any quote inside it doubled. Any others stay in the name, as in `"Help" and "Yesterday"`, and a date with an unpaired one is refused. Empty cells before the name are skipped, and a whole row may be quoted as one cell.
 - After a mark, a name is a quoted cell only if that same mark or the line's end follows its closing quote, spaces apart. So `2026-03-01,"Tea"; toast,burnt` is `"Tea"; toast`.
 - A name's cell inside a quoted row ends with the row's quotes, so `"2026-03-01;Ann",12` is Ann.
 - A time that a `T` joins to its date is never the name, so `2026-03-01T09:30 PM` is refused. A no-break space ends a time, as any space does.
 - A zone counts only in capitals, and a bare hour may have a leading zero, as in `07pm`.
 - A date with a `T` and a time may be followed by a second time, such as a spreadsheet's own column. That's ignored too, so a name such as "7pm club" needs its quotes there as well.
-- Faces are in the order of their first mentions. A long name is cut short in print, and given in full when you point at its face. A name or title with wide letters is set smaller, to fit its place.
+- Faces are in the order of their first mentions under any spelling, and on one day in the order of the spellings that they show. A long name is cut short in print, and given in full when you point at its face. A name or title with wide letters is set smaller, to fit its place.
 - Every mention counts as a coat, even twice in a day. Only the top 28 show their thumbprints, and the rim gains a layer each time the coats double, up to 8.
 - The same log, options and seed always make the same poster. The default seed is 1.
 - A line ends at LF, CR LF, CR alone or any of Unicode's other line breaks, even inside quotes.
 - One bad line refuses the whole log, since skipping it could invent a silence.
+- A note in a log can't hold a line break, or bytes that aren't UTF-8. The log is refused by that line's number, unless the note's next line reads as a mention or a comment.
+- A cell that holds only a time isn't the name if a note follows, so `2026-03-01,7pm,flat` is "flat", though `2026-03-01,7pm,` is "7pm". An empty name with a note after it likewise gives the note.
+- A mark before a time doesn't count for a name after it, so `2026-03-01,9:30 Ann,flat` is "Ann,flat".
+- The cast is read before the log, so its mistakes are reported first. It may be empty, but can't be `-`. A line of it that isn't UTF-8 is a bad line.
+- Any spaces may follow a cast's word, and a run of them inside a name is one space. An `also` that matches its own `name` is a spelling that's already used.
+- A cast's name with no mentions gets its warning even if it's hidden, or no face is left. An unused `also` gets none, and `--print-log` gives none at all.
+- An undyed face still has a colour of its own, and its cracks take other names' dye.
 - `--out` never overwrites the log, whether that's named or redirected in with `<`, and saves all of the poster or none of it.
 - `--out` looks at the old file just before it saves, so a bad log is reported first. A path that can't be looked up at all, such as a loop of links, is a failure and isn't written.
 - `--out /dev/stdout` and `/dev/stderr`, also spelled with `/dev/fd` or `/proc/self/fd`, add to their stream wherever it leads. Any other link to a stream is judged by the file that it leads to.
