@@ -9,6 +9,7 @@ import ./cracks { Days }
 import ./lighthouse
 import ./logbook { BadLine, EmptyLog, Logbook }
 import ./poster
+import ./story
 
 // Turns a log of dates and names into a batik poster, in SVG. Each line of LOG is like
 // "2026-03-04 Ann", and - reads standard input. With no LOG, it invents a lighthouse keeper's.
@@ -19,7 +20,8 @@ data Options {
   title: Text?,          // the words at the top of the poster
   seed: Int = 1,         // model other faces, and invent another year
   print_log: Bool,       // write the log as it was read or invented, in place of the poster
-}
+  print_story: Bool,     // write the poster's facts, in place of the poster
+} where not (print_log and print_story), "--print-log and --print-story can't be used together"
 
 Options is cli.Cli {
   log as "LOG", out as "-o --out FILE", silence as "--silence DAYS"
@@ -102,6 +104,8 @@ fn run(options: Options) {
 
   output = if options.print_log {
     log.text()
+  } else if options.print_story {
+    story.text(batik.make(log, options.silence))
   } else {
     title = options.title else default_title(options)
     poster.draw(batik.make(log, options.silence), title, options.seed)

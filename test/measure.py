@@ -28,9 +28,13 @@ def title(element):
     return element.find(SVG + "title").text
 
 
-def draw(mentions, patience):
+def run_on(mentions, patience, *options):
     log = "".join(f"{day} {name}\n" for day, name in mentions)
-    return ElementTree.fromstring(run("-", "--silence", str(patience), log=log))
+    return run("-", "--silence", str(patience), *options, log=log)
+
+
+def draw(mentions, patience):
+    return ElementTree.fromstring(run_on(mentions, patience))
 
 
 def lines(element):
@@ -219,6 +223,21 @@ def iris(cracked, own_color):
     return max(held, key=held.get, default=own_color)
 
 
+def check_story(story, poster, told_faces, first, last):
+    """The printed story has the facts that were measured on the poster, and no others."""
+    baths = ["bath " + title(bath).replace(": ", " ", 1) for bath in groups(poster, "bath")]
+    assert story.decode().split("\n") == [f"story {first} to {last}", *told_faces, *baths, ""]
+
+
+def tell_crack(crack, days, sealed, patience, dyes, colors):
+    """Yields a drawn crack's lines of the story. Each stain is named by the colour that it has."""
+    yield f"  crack {days[0]} to {days[-1]}, days {len(days)}, {'sealed' if sealed else 'open'}"
+    names = {color: name for name, color in colors.items()}
+    months = [when for when in dict.fromkeys(map(month, days[patience - 1 :])) if when in dyes]
+    for when, stretch in zip(months, crack.findall(SVG + "g")):
+        yield f"    stain {when} {names[stretch.get('stroke')]}"
+
+
 def check(mentions, patience):
     poster = draw(mentions, patience)
     faces = {title(face): face for face in groups(poster, "face")}
@@ -232,10 +251,13 @@ def check(mentions, patience):
     check_heading(poster, mentions, patience)
     assert len({entry.get("transform") for entry in key.values()}) == len(key)
 
-    measured, stain_ends, end = [], [], max(day for day, _ in mentions)
+    measured, stain_ends, told, end = [], [], [], max(day for day, _ in mentions)
     for name, face in faces.items():
         gaps = silences({day for day, who in mentions if who == name}, end, patience)
-        outline = check_wax(face, name, colors[name], sum(who == name for _, who in mentions))
+        coats = sum(who == name for _, who in mentions)
+        mood = "asleep" if not gaps else "mended" if gaps[-1][1] else "staring"
+        told += [f"name {name}", f"  {mood}, coats {coats}, silence {patience}"]
+        outline = check_wax(face, name, colors[name], coats)
         cracks = groups(face, "crack")
         assert sorted(map(title, cracks)) == sorted(dated(*gap) for gap in gaps), name
         for days, sealed in gaps:
@@ -244,8 +266,8 @@ def check(mentions, patience):
             stain_ends += check_stains(crack, stains(days, patience, dyes))
             check_grows_from_rim(crack, outline)
             measured.append((len(days), length(crack)))
+            told += tell_crack(crack, days, sealed, patience, dyes, colors)
 
-        mood = "asleep" if not gaps else "mended" if gaps[-1][1] else "staring"
         [features] = groups(face, mood)
         worst = max(reversed(gaps), key=lambda gap: len(gap[0]), default=None)
         assert key[name].findall(SVG + "text")[1].text == (dated(*worst) if worst else "never cracked")
@@ -254,6 +276,7 @@ def check(mentions, patience):
             assert [part.get("fill") for part in features.iter()].count(color) == 2, name
 
     check_stain_ends(stain_ends, end, patience)
+    check_story(run_on(mentions, patience, "--print-story"), poster, told, min(mentions)[0], end)
 
     measured.sort()
     for (days, run_length), (more_days, longer) in zip(measured, measured[1:]):
