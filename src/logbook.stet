@@ -2,6 +2,7 @@
 import time { Date, DayNumber }
 import unicode { name_key }
 import ./cells
+import ./lines
 import ./time_of_day
 
 // Everything that the log says about one name. A day is listed once for each mention.
@@ -27,44 +28,14 @@ const separators = ascii_set(" \t,;\n")  // The last is cells.quote_end.
 
 // Reads a whole log. One bad line refuses it, since a skipped mention could invent a silence.
 pub fn parse(source: [u8]) -> Logbook {
-  var mentions = List<Mention>(), number = 0
-  plain = with_plain_endings(without_invisibles(source))
-  for bytes in plain.split('\n') {
-    number += 1
-    text = bytes.utf8() else fail BadLine { number, mistake: :not_utf8 }
-    line = unicode.trim(text)
-    if line.is_empty() or line.starts_with("#") { continue }
-    row = cells.open_first(line)
-    if mentions.is_empty() and is_heading(row) { continue }
+  var mentions = List<Mention>()
+  lines.for_each(source, (number, line) => {
+    row = cells.open_first(line else fail BadLine { number, mistake: :not_utf8 })
+    if mentions.is_empty() and is_heading(row) { return }
     mentions.push(parse_mention(row) catch mistake { fail BadLine { number, mistake } })
-  }
+  })
 
   gather(mentions)
-}
-
-// These come along with pasted text, and would split a name without showing why. The joiners,
-// U+200C and U+200D, aren't among them, since spelling and emoji need those.
-fn is_invisible(char: Char) -> Bool {
-  char is '\u{ad}' | '\u{200b}' | '\u{200e}' | '\u{200f}' | '\u{202a}'..='\u{202e}' | '\u{2060}'
-    | '\u{2066}'..='\u{2069}' | '\u{feff}'
-}
-
-// It stops at any bytes that aren't UTF-8, so that they can't close up into a character.
-fn without_invisibles(source: [u8]) -> List<u8> {
-  if source.is_ascii() { return copy source }
-  end = source.find_invalid_utf8() else source.size
-  text = source[..end].utf8() else panic("it's UTF-8 up to there")
-  concat([unicode.split_where(text, is_invisible).join(""), source[end..]])
-}
-
-// CR LF comes first, so that it ends one line and not two.
-const other_endings: List<Text> = ["\r\n", "\r", "\u{b}", "\u{c}", "\u{85}", "\u{2028}", "\u{2029}"]
-
-// Ends every line with LF. Any other ending would pass for a space, and join two mentions.
-fn with_plain_endings(take source: List<u8>) -> List<u8> {
-  var plain = source
-  for ending in other_endings { plain = plain.replace(ending, "\n") }
-  plain
 }
 
 // Whether this is a spreadsheet's row of headings, such as `date,name`.
@@ -222,13 +193,13 @@ pub fn Logbook.last_day(self) -> DayNumber {
 
 // Writes the log in the form that `parse` reads, in order of date.
 pub fn Logbook.text(self) -> Text {
-  var lines = List<Text>()
+  var rows = List<Text>()
   for subject in @subjects {
     name = quoted_if_needed(subject.name)
-    for day in subject.days { lines.push("{Date.from_day_number(day)} {name}\n") }
+    for day in subject.days { rows.push("{Date.from_day_number(day)} {name}\n") }
   }
 
-  lines.sorted().join("")
+  rows.sorted().join("")
 }
 
 fn quoted_if_needed(name: Str) -> Text {
