@@ -5,6 +5,7 @@ import cli
 import io
 import system
 import ./batik
+import ./cast { Cast }
 import ./cracks { Days }
 import ./lighthouse
 import ./logbook { BadLine, EmptyLog, Logbook }
@@ -16,6 +17,7 @@ import ./story
 data Options {
   log: cli.FileOrDash?,
   out: cli.FileOrDash?,  // save to this file, and print nothing
+  cast: cli.File?,       // give names their own settings, from this file
   silence: Days = 14,    // how many days without a mention crack the wax
   title: Text?,          // the words at the top of the poster
   seed: Int = 1,         // model other faces, and invent another year
@@ -24,7 +26,7 @@ data Options {
 } where not (print_log and print_story), "--print-log and --print-story can't be used together"
 
 Options is cli.Cli {
-  log as "LOG", out as "-o --out FILE", silence as "--silence DAYS"
+  log as "LOG", out as "-o --out FILE", cast as "--cast FILE", silence as "--silence DAYS"
 }
 
 // Nothing is saved to a path that hasn't just been looked at, and found safe.
@@ -32,6 +34,17 @@ claim before io.save_or_print(out, _) { last is_safe_to_write(out) returned true
 claim never uses files except [files.read, io.save_or_print]
 
 data Failure { exit_code: u8, message: Text }
+
+fn read_cast(options: Options) -> Cast {
+  file = options.cast else return Cast()
+  source = io.reader(file.path()).read_all() catch e {
+    fail Failure { exit_code: 2, message: "couldn't read the cast: {e}" }
+  }
+
+  cast.parse(source) catch line {
+    fail Failure { exit_code: 2, message: "cast line {line.number}: {line.mistake.message}" }
+  }
+}
 
 fn read_log(file: cli.FileOrDash, out: Path?) -> Logbook {
   source = read_source(file, out) catch io.Error(e) {
@@ -96,6 +109,7 @@ fn default_title(options: Options) -> Text {
 
 fn run(options: Options) {
   out = options.out?.path()
+  _ = read_cast(options)
   log = if options.log is some(file) {
     read_log(file, out)
   } else {

@@ -202,3 +202,30 @@ test "a story and a log can't both be printed" with scenarios {
     expect refused.stderr.contains("can't be used together")
   })
 }
+
+// Runs the tool on a log that's piped in, with a cast.
+fn run_with_cast(options: Str, cast_text: Str, log: Str) -> CommandResult {
+  write_file("cast", cast_text)
+  run_command("- --cast cast {options}", input: log)
+}
+
+test "a bad or unreadable cast is refused, and nothing is written" with scenarios {
+  options = each("", "--print-log", "--print-story", "-o old.svg")
+  with_tool(() => {
+    cast_text = "name Mum\n  also Mom\n\n# again\nname MOM\n  loud\n"
+    expect run_with_cast(options, cast_text, "2026-03-01 Mum\n")
+      == refusal(2, "cast line 5: the cast has that spelling already")
+    expect run_command("calls --cast x {options}")
+      == refusal(2, "couldn't read the cast: \"x\": no such file or folder")
+    expect read_file("old.svg") == old_poster
+  })
+}
+
+test "--print-log doesn't apply the cast" with scenarios {
+  with_tool(() => {
+    log = "2026-03-01 Mom\n2026-03-02 Plumber\n2026-03-03 Mum\n"
+    expect run_with_cast("--print-log", "name Mum\n  also Mom\nname Plumber\n  hidden\n", log)
+      == CommandResult { stdout: log }
+    expect run_with_cast("--print-log", "name Nobody", log) == CommandResult { stdout: log }
+  })
+}

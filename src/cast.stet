@@ -1,0 +1,99 @@
+// Reads a cast, which gives names their own settings:
+//
+//     name Gran
+//       also Grandma
+//       silence 35
+import colors { Color }
+import unicode { name_key }
+import ./cracks { Days }
+import ./lines
+
+pub data Settings {
+  patience: Days? = none,
+  color: Color? = none,
+  is_undyed: Bool = false,
+  is_hidden: Bool = false,
+}
+
+pub data Member { name: Text, settings: Settings = Settings {} }
+
+pub type Cast {
+  pub readonly members: List<Member>,
+  spellings: Map<Text, Size>,  // From the key of each `name` and `also` to its member's position.
+  used_colors: Set<u32>,
+}
+
+pub fn Cast.new() -> Cast { Cast { members: [], spellings: Map(), used_colors: Set() } }
+
+pub table Mistake  | message: Str {
+  not_utf8         | "it isn't UTF-8"
+  unknown_word     | "expected name, also, silence, undyed, colour or hidden"
+  missing_value    | "expected a value after the word"
+  unwanted_value   | "expected nothing after the word"
+  bad_silence      | "expected a number of days that --silence would take"
+  bad_color        | "expected # and six hex digits, such as #c8402a"
+  before_any_name  | "a setting needs a name above it"
+  repeated_setting | "this name has that setting already"
+  used_spelling    | "the cast has that spelling already"
+  used_color       | "the cast has that colour already"
+}
+
+pub data BadLine { number: Int, mistake: Mistake }
+
+pub fn parse(source: [u8]) -> Cast {
+  var cast = Cast()
+  lines.for_each(source, (number, line) => {
+    text = line else fail BadLine { number, mistake: :not_utf8 }
+    cast.add(parse_line(text)) catch mistake { fail BadLine { number, mistake } }
+  })
+
+  cast
+}
+
+type Line = name(Text) | also(Text) | silence(Days) | undyed | color(Color) | hidden
+
+fn parse_line(line: Str) -> Line {
+  (word, rest) = unicode.split_prefix_where(line, char => not char.is_space())
+  value = unicode.words(rest).join(" ")
+  match word {
+    "name" | "also" | "silence" | "colour" if value.is_empty() => fail Mistake.missing_value
+    "undyed" | "hidden" if not value.is_empty() => fail Mistake.unwanted_value
+    "name" => :name(value)
+    "also" => :also(value)
+    "silence" => :silence(parse_days(value) else fail Mistake.bad_silence)
+    "undyed" => :undyed
+    "colour" => :color(parse_color(value) else fail Mistake.bad_color)
+    "hidden" => :hidden
+    else => fail Mistake.unknown_word
+  }
+}
+
+fn parse_days(value: Str) -> Days? { Days.of(try value.to_int()) }
+
+// The library also reads CSS's other forms, which a cast can't have.
+fn parse_color(value: Str) -> Color? {
+  if value.starts_with("#") and value.size == "#rrggbb".size { colors.parse(value) } else { none }
+}
+
+fn Cast.add(edit self, line: Line) {
+  if line is :name(name) { @members.push(Member { name }) }
+  if @members.is_empty() { fail Mistake.before_any_name }
+
+  position = @members.size - 1
+  edit settings = @members[position].settings
+  match line {
+    :name(spelling) | :also(spelling) => {
+      key = name_key(spelling)
+      if @spellings.has(key) { fail Mistake.used_spelling }
+      @spellings[key] = position
+    }
+    :silence(days) if settings.patience is none => settings.patience = days
+    :undyed if not settings.is_undyed => settings.is_undyed = true
+    :hidden if not settings.is_hidden => settings.is_hidden = true
+    :color(color) if settings.color is none => {
+      if not @used_colors.add(color.rgba) { fail Mistake.used_color }
+      settings.color = color
+    }
+    :silence(_) | :undyed | :hidden | :color(_) => fail Mistake.repeated_setting
+  }
+}

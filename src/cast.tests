@@ -1,0 +1,93 @@
+test "settings belong to the name above them" {
+  source = """
+    name Gran
+      also Grandma
+      silence 35
+    name Sam
+      undyed
+    name New job
+      colour #c8402a
+    name Plumber
+      hidden
+    """
+  expect parse(source).members == [
+    Member { name: "Gran", settings: Settings { patience: 35 } },
+    Member { name: "Sam", settings: Settings { is_undyed: true } },
+    Member { name: "New job", settings: Settings { color: colors.rgb(0xc8, 0x40, 0x2a) } },
+    Member { name: "Plumber", settings: Settings { is_hidden: true } },
+  ]
+}
+
+expect parse("").members == []
+expect parse("name A\nsilence 1\nname B\nsilence 3652425").members.size == 2
+
+test "a value is the rest of its line, with no quoting" {
+  name = each(`"Ann"`, "Lee, Ann; 12", "#1 # fan", "7pm club", "hidden")
+  expect parse("name {name}").members == [Member { name }]
+}
+
+test "line ends, spaces, comments and invisible marks are as in a log" {
+  ending = each("\n", "\r\n", "\r", "\u{b}", "\u{c}", "\u{85}", "\u{2028}", "\u{2029}")
+  space = each(" ", "\t", "\u{a0}", " \u{200e} ")
+  source = [
+    "\u{feff}# family",
+    "",
+    "name Aunt Jo ",
+    " # her own",
+    " col\u{ad}our #AA00ff",
+    "",
+  ].join(ending).replace(" ", space)
+  expect parse(source) == parse("name Aunt Jo\ncolour #aa00ff")
+  expect parse("{source}loud") fails BadLine { number: 6, mistake: :unknown_word }
+}
+
+// Each of these is wrong as the fifth line of a cast.
+const bad_lines: List<(Text, Mistake)> = [
+  ("loud", :unknown_word),
+  ("Name Cy", :unknown_word),
+  ("color #123456", :unknown_word),
+  ("name:Cy", :unknown_word),
+  ("name", :missing_value),
+  ("name \u{200b}", :missing_value),
+  ("also", :missing_value),
+  ("silence", :missing_value),
+  ("colour", :missing_value),
+  ("undyed yes", :unwanted_value),
+  ("hidden # for now", :unwanted_value),
+  ("silence 0", :bad_silence),
+  ("silence -3", :bad_silence),
+  ("silence 3652426", :bad_silence),
+  ("silence 99999999999999999999", :bad_silence),
+  ("silence 3 5", :bad_silence),
+  ("silence 35 days", :bad_silence),
+  ("colour #abc", :bad_color),
+  ("colour #c8402aff", :bad_color),
+  ("colour #c8402g", :bad_color),
+  ("colour #+8402a", :bad_color),
+  ("colour c8402a", :bad_color),
+  ("colour crimson", :bad_color),
+  ("colour #C8402A", :used_color),
+  ("name ZOE\u{308}", :used_spelling),
+  ("name lee,  ann", :used_spelling),
+  ("also Zoë", :used_spelling),
+  ("also Lee, Ann", :used_spelling),
+  ("also bo", :used_spelling),
+]
+
+test "a cast is refused at its first bad line" {
+  (line, mistake) = bad_lines[each(0..bad_lines.size)]
+  source = "name Zoë\nalso Lee, Ann\ncolour #c8402a\nname Bo\n{line}\nworse\n"
+  expect parse(concat([source, [0xff]])) fails BadLine { number: 5, mistake }
+}
+
+test "a setting needs a name, and each name can have it once" {
+  setting = each("silence 3", "undyed", "colour #123456", "hidden")
+  expect parse("# who?\n{setting}\nname A") fails BadLine { number: 2, mistake: :before_any_name }
+  expect parse("name A\n{setting}\nalso B\n{setting}") fails BadLine {
+    number: 4,
+    mistake: :repeated_setting,
+  }
+}
+
+expect parse("also A") fails BadLine { number: 1, mistake: :before_any_name }
+expect parse(concat(["name A\n# ", [0xff]])) fails BadLine { number: 2, mistake: :not_utf8 }
