@@ -7,6 +7,7 @@ import colors { Color }
 import unicode { name_key }
 import ./cracks { Days }
 import ./lines
+import ./logbook { Logbook, Mention }
 
 pub data Settings {
   patience: Days? = none,
@@ -24,6 +25,32 @@ pub type Cast {
 }
 
 pub fn Cast.new() -> Cast { Cast { members: [], spellings: Map(), used_colors: Set() } }
+
+fn Cast.position_of(self, name: Str) -> Size? { @spellings.get(name_key(name)) }
+
+// How a name from the log is spelled on its face.
+pub fn Cast.spelling_of(self, name: Str) -> Text {
+  if @position_of(name) is some(position) { @members[position].name } else { name }
+}
+
+// Returns the log as it would be if it had always used the cast's spellings.
+pub fn Cast.respell(self, log: Logbook) -> Logbook {
+  if log.subjects.all(subject => @spelling_of(subject.name) == subject.name) { return log }
+
+  var mentions = List<Mention>()
+  for subject in log.subjects {
+    name = @spelling_of(subject.name)
+    for day in subject.days { mentions.push(Mention { day, name }) }
+  }
+
+  logbook.gather(mentions) catch _ { panic("a logbook has a mention") }
+}
+
+// Returns the names that the log doesn't mention under any of their spellings.
+pub fn Cast.unmentioned(self, log: Logbook) -> List<Text> {
+  mentioned = Set.of(log.subjects.map(subject => @spelling_of(subject.name)))
+  @members.map(member => member.name).filter(name => not mentioned.has(name))
+}
 
 pub table Mistake  | message: Str {
   not_utf8         | "it isn't UTF-8"

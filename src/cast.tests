@@ -91,3 +91,29 @@ test "a setting needs a name, and each name can have it once" {
 
 expect parse("also A") fails BadLine { number: 1, mistake: :before_any_name }
 expect parse(concat(["name A\n# ", [0xff]])) fails BadLine { number: 2, mistake: :not_utf8 }
+
+table Spelling | written: Str | shown: Str {
+  gran         | "Gran"       | "GRAN"
+  grandma      | "grandma"    | "GRAN"
+  abuela       | "Abuela"     | "GRAN"
+  bo           | "Bo"         | "bo"
+  cy           | "Cy"         | "Cy"
+  small_cy     | "cy"         | "cy"
+}
+
+type FewDays = Int where 0 <= it <= 3  // Few, so that spellings often decide the faces' order.
+
+test "it's as if the log had always used the cast's spellings" (
+  first: (FewDays, Spelling),
+  more: List<(FewDays, Spelling)>,
+) {
+  entries = [first] + more
+  written = entries.map(((day, name)) => Mention { day, name: name.written })
+  shown = entries.map(((day, name)) => Mention { day, name: name.shown })
+  cast = parse("name GRAN\nalso Grandma\nalso abuela\nname bo")
+  log = logbook.gather(written)
+  expect cast.respell(log) == logbook.gather(shown)
+  for name in ["GRAN", "bo"] {
+    expect cast.unmentioned(log).has(name) == shown.all(mention => mention.name != name)
+  }
+}

@@ -4,7 +4,7 @@
 import cli
 import io
 import system
-import ./batik
+import ./batik { Batik }
 import ./cast { Cast }
 import ./cracks { Days }
 import ./lighthouse
@@ -107,9 +107,17 @@ fn default_title(options: Options) -> Text {
   if options.log is none { "The Keeper’s Final Year" } else { "Where the Silence Cracked" }
 }
 
+fn make_batik(log: Logbook, cast: Cast, options: Options) -> Batik {
+  for name in cast.unmentioned(log) {
+    Log.line("silence: warning: the log never mentions {system.unquoted_line(name)}")
+  }
+
+  batik.make(cast.respell(log), options.silence)
+}
+
 fn run(options: Options) {
   out = options.out?.path()
-  _ = read_cast(options)
+  cast = read_cast(options)
   log = if options.log is some(file) {
     read_log(file, out)
   } else {
@@ -119,10 +127,10 @@ fn run(options: Options) {
   output = if options.print_log {
     log.text()
   } else if options.print_story {
-    story.text(batik.make(log, options.silence))
+    story.text(make_batik(log, cast, options))
   } else {
     title = options.title else default_title(options)
-    poster.draw(batik.make(log, options.silence), title, options.seed)
+    poster.draw(make_batik(log, cast, options), title, options.seed)
   }
 
   save(out, output) catch io.Error(e) {

@@ -229,3 +229,41 @@ test "--print-log doesn't apply the cast" with scenarios {
     expect run_with_cast("--print-log", "name Nobody", log) == CommandResult { stdout: log }
   })
 }
+
+test "a face has all of its spellings' mentions, and a name with none gets a warning"
+    with scenarios {
+  with_tool(() => {
+    cast_text = "# family\r\n\r\nname Mum\r\n\talso MOM\r\n\talso lee,  mary\u{200e}\r\n"
+      + "\tcolour #AA00ff\r\nname Granddad\r\n\tsilence 60\r\n"
+    log = """
+      2026-03-01 mom
+      2026-03-03 Bo
+      2026-03-12 Lee, Mary
+      2026-03-15 Bo
+      2026-03-24 MUM
+      2026-03-25 Bo
+      2026-03-25 Mom
+      """
+    stdout = """
+      story 2026-03-01 to 2026-03-25
+      name Mum
+        asleep, coats 4, silence 14
+      name Bo
+        asleep, coats 3, silence 14
+      bath 2026-03 Mum
+
+      """
+    expect run_with_cast("--print-story", cast_text, log)
+      == CommandResult { stdout, stderr: "silence: warning: the log never mentions Granddad\n" }
+  })
+}
+
+test "a cast applies to the keeper's log too" with scenarios {
+  with_tool(() => {
+    write_file("cast", "name Rum\nalso whisky\nalso The supply boat")
+    log = run_command("--print-log").stdout
+      .replace("Whisky", "Rum")
+      .replace("The supply boat", "Rum")
+    expect run_command("--cast cast --title Log") == run_command("- --title Log", input: log)
+  })
+}
