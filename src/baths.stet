@@ -2,34 +2,34 @@
 part proofs/baths
 
 import time { Date, DayNumber, YearMonth }
-import ./logbook { Logbook, Subject }
+import ./lineup { Lineup, Character }
 
-// One calendar month. Its dye is the position, in the logbook, of the name that dominated it.
+// One calendar month. Its dye is the position, in the lineup, of the name that dominated it.
 pub data Bath { first: DayNumber, last: DayNumber, dye: Size } where first <= last
 
 // Baths follow one another. A month with no mentions is clear water, and isn't listed.
 pub type Baths = List<Bath> where every i in 1..it.size { it[i - 1].last < it[i].first }
 
-// A mention's day, and the position of its name in the logbook.
+// A mention's day, and the position of its name in the lineup.
 type Entry = (DayNumber, Size)
 
 pub spec fn Bath.spans(self, day: Int) -> Bool { @first <= day <= @last }
 
-pub fn prepare(log: Logbook) -> Baths {
-  claim are_baths_of(result, log.subjects)
+pub fn prepare(lineup: Lineup) -> Baths {
+  claim are_baths_of(result, lineup.characters)
 
-  entries = entries_in_order(log.subjects)
+  entries = entries_in_order(lineup.characters)
   runs = entries.chunks_by(entry => month_of(entry.0))
   baths = runs.map(run => bath_for(run))
-  proof leaders_win_their_months(log.subjects, entries, runs, baths)
+  proof leaders_win_their_months(lineup.characters, entries, runs, baths)
   baths
 }
 
 // Each month with a mention has a bath, in the colour of the name that won it.
-pub spec fn are_baths_of(baths: [Bath], subjects: [Subject]) -> Bool {
-  (every bath in baths { is_one_month(bath) and has_winning_dye(bath, subjects) })
-    and every subject in subjects {
-      every day in subject.days {
+pub spec fn are_baths_of(baths: [Bath], characters: [Character]) -> Bool {
+  (every bath in baths { is_one_month(bath) and has_winning_dye(bath, characters) })
+    and every character in characters {
+      every day in character.days {
         any bath in baths { bath.spans(day) }
       }
     }
@@ -41,10 +41,10 @@ pub spec fn is_one_month(bath: Bath) -> Bool {
 }
 
 // The dye's name was mentioned during the bath, and no other was mentioned more.
-pub spec fn has_winning_dye(bath: Bath, subjects: [Subject]) -> Bool {
-  winner = subjects.get(bath.dye) else return false
+pub spec fn has_winning_dye(bath: Bath, characters: [Character]) -> Bool {
+  winner = characters.get(bath.dye) else return false
   most = mentions_during(bath, winner.days)
-  most > 0 and every id, rival in subjects {
+  most > 0 and every id, rival in characters {
     mentions_during(bath, rival.days) < most
       or mentions_during(bath, rival.days) == most and wins_tie(bath, winner.days, rival.days, id)
   }
@@ -70,14 +70,14 @@ fn month_of(day: DayNumber) -> YearMonth {
   Date.from_day_number(day).year_month()
 }
 
-fn entries_in_order(subjects: [Subject]) -> List<Entry> {
-  claim result.is_sorted() and is_permutation(result, entries_of(subjects))
+fn entries_in_order(characters: [Character]) -> List<Entry> {
+  claim result.is_sorted() and is_permutation(result, entries_of(characters))
 
   var entries = List<Entry>()
-  for id, subject in subjects {
-    invariant entries == entries_of(subjects[..id])
+  for id, character in characters {
+    invariant entries == entries_of(characters[..id])
 
-    for day in subject.days { entries.push((day, id)) }
+    for day in character.days { entries.push((day, id)) }
   }
 
   entries.sort()
@@ -93,11 +93,11 @@ fn bath_for(run: [Entry]) -> Bath {
   Bath {
     first: month.first_day().day_number(),
     last: month.last_day().day_number(),
-    dye: dominant(run.map(((_, subject)) => subject)),
+    dye: dominant(run.map(((_, character)) => character)),
   }
 }
 
-// Returns the subject that's listed most often. Of several, it's the one that's listed last.
+// Returns the character that's listed most often. Of several, it's the one that's listed last.
 fn dominant(mentioned: [Size]) -> Size {
   require mentioned.size > 0
 
@@ -108,7 +108,7 @@ fn dominant(mentioned: [Size]) -> Size {
   }
 
   var counts = Map<Size, Int>(), leader = mentioned[0], most = 0
-  for at, subject in mentioned {
+  for at, character in mentioned {
     invariant every rival: Size { (counts.get(rival) else 0) == times(mentioned[..at], rival) }
     invariant every rival: Size { times(mentioned[..at], rival) <= most }
     invariant most == times(mentioned[..at], leader) and mentioned.has(leader)
@@ -118,10 +118,10 @@ fn dominant(mentioned: [Size]) -> Size {
       }
     }
 
-    count = (counts.get(subject) else 0) + 1
-    counts[subject] = count
+    count = (counts.get(character) else 0) + 1
+    counts[character] = count
     if count >= most {
-      leader = subject
+      leader = character
       most = count
     }
   }
@@ -129,6 +129,6 @@ fn dominant(mentioned: [Size]) -> Size {
   leader
 }
 
-spec fn times(mentioned: [Size], subject: Size) -> Int {
-  mentioned.count(other => other == subject)
+spec fn times(mentioned: [Size], character: Size) -> Int {
+  mentioned.count(other => other == character)
 }

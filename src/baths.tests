@@ -2,7 +2,7 @@ import ./logbook
 
 fn described(source: Str) -> List<Text> {
   log = logbook.parse(source)
-  prepare(log).map(bath => {
+  prepare(Lineup(log)).map(bath => {
     "{Date.from_day_number(bath.first)} {Date.from_day_number(bath.last)} {log.subjects[bath.dye].name}"
   })
 }

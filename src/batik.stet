@@ -6,14 +6,15 @@ import time { DayNumber }
 import ./baths { Bath, Baths }
 import ./cracks { Crack, Days }
 import ./dyes
-import ./logbook { Logbook, MentionDays }
+import ./lineup { Lineup }
+import ./logbook { MentionDays }
 import ./stains { Stretch }
 
 pub data Face { name: Text, color: Color, coats: Size, cracks: List<Crack> }
 
 // Only `make` can build one, so whatever is drawn is true to some log.
 pub type Batik {
-  // These are in the logbook's order, so a bath's dye is a position here too.
+  // These are in the lineup's order, so a bath's dye is a position here too.
   pub readonly faces: List<Face>,
   pub readonly baths: Baths,
   pub readonly first_day: DayNumber,
@@ -22,21 +23,22 @@ pub type Batik {
   pub readonly full_scale: Days,
 }
 
-// Whether the batik has the log's faces, each with its own cracks, and the log's baths and dates.
-pub spec fn Batik.shows(self, log: Logbook) -> Bool {
-  log.runs_between(@first_day, @last_day)
-    and baths.are_baths_of(@baths, log.subjects)
-    and @faces.size == log.subjects.size
+// Whether the batik has the lineup's faces, each with its own cracks, and its baths and dates.
+pub spec fn Batik.shows(self, lineup: Lineup) -> Bool {
+  @first_day == lineup.first_day
+    and @last_day == lineup.last_day
+    and baths.are_baths_of(@baths, lineup.characters)
+    and @faces.size == lineup.characters.size
     and every id, face in @faces {
-      subject = log.subjects[id]
-      face.name == subject.name
-        and face.coats == subject.days.size
-        and cracks.are_cracks_of(face.cracks, subject.days, @last_day, @patience)
+      character = lineup.characters[id]
+      face.name == character.name
+        and face.coats == character.days.size
+        and cracks.are_cracks_of(face.cracks, character.days, @last_day, @patience)
     }
 }
 
-pub fn make(log: Logbook, patience: Days) -> Batik {
-  claim result.shows(log) and result.patience == patience
+pub fn make(lineup: Lineup, patience: Days) -> Batik {
+  claim result.shows(lineup) and result.patience == patience
 
   // The harm: no crack is dated outside the log, or is too long for the poster's scale.
   claim every face in result.faces {
@@ -47,31 +49,31 @@ pub fn make(log: Logbook, patience: Days) -> Batik {
     }
   }
 
-  months = baths.prepare(log)
-  palette = dyes.assign(log.subjects.size, months)
-  last_day = log.last_day()
+  months = baths.prepare(lineup)
+  palette = dyes.assign(lineup.characters.size, months)
+  last_day = lineup.last_day
 
   var faces = List<Face>(), longest: Days = 1
-  for at, subject in log.subjects {
+  for at, character in lineup.characters {
     invariant faces.size == at
     invariant every id, face in faces {
-      face.name == log.subjects[id].name and face.coats == log.subjects[id].days.size
+      face.name == lineup.characters[id].name and face.coats == lineup.characters[id].days.size
     }
 
     invariant every id, face in faces {
-      cracks.are_cracks_of(face.cracks, log.subjects[id].days, last_day, patience)
+      cracks.are_cracks_of(face.cracks, lineup.characters[id].days, last_day, patience)
     }
 
     invariant every face in faces {
       every crack in face.cracks { crack.days() <= longest }
     }
 
-    found = cracks.find(subject.days, last_day, patience)
+    found = cracks.find(character.days, last_day, patience)
     for crack in found { longest = max(longest, crack.days()) }
     faces.push(Face {
-      name: subject.name,
+      name: character.name,
       color: palette[at],
-      coats: subject.days.size,
+      coats: character.days.size,
       cracks: found,
     })
   }
@@ -79,7 +81,7 @@ pub fn make(log: Logbook, patience: Days) -> Batik {
   Batik {
     faces,
     baths: months,
-    first_day: log.first_day(),
+    first_day: lineup.first_day,
     last_day,
     patience,
     full_scale: cracks.full_scale(longest, patience),
@@ -88,15 +90,15 @@ pub fn make(log: Logbook, patience: Days) -> Batik {
 
 // Whatever is added to a log after its last date, a face keeps each crack, with all of its stains.
 pub proof fn later_mentions_keep_stains(
-  earlier: Logbook,
+  earlier: Lineup,
   before: Batik,
-  later: Logbook,
+  later: Lineup,
   after: Batik,
   id: Size,
   crack: Crack,
 ) {
   require before.shows(earlier), after.shows(later), before.patience == after.patience
-  require later.continues(earlier, before.last_day)
+  require later.continues(earlier)
   require id < before.faces.size, before.faces[id].cracks.has(crack)
 
   claim any grown in after.faces[id].cracks { has_grown(crack, grown) }

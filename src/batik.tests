@@ -16,7 +16,7 @@ test "the friend you stopped calling in March stares out in the colour of your n
     source.add("{Date.from_day_number(20_544 + 7 * week)} Job\n")
   }
 
-  batik = make(logbook.parse(source), 14)
+  batik = make(Lineup(logbook.parse(source)), 14)
   expect batik.faces.map(face => (face.name, face.coats, face.mood()))
     == [("Friend", 2, :staring), ("Gym", 2, :mended), ("Job", 9, :asleep)]
   expect stains_of(batik, "Friend") == ["2026-04 Job", "2026-05 Job"]
@@ -26,8 +26,8 @@ test "the friend you stopped calling in March stares out in the colour of your n
 
 test "a poster's scale is its longest gap on any face, or 12 long silences if that's more" {
   log = logbook.parse("2026-01-01 Ann\n2026-01-20 Bo\n2026-03-01 Ann\n2026-04-11 Bo")
-  expect make(log, 6).full_scale == 80
-  expect make(log, 7).full_scale == 84
+  expect make(Lineup(log), 6).full_scale == 80
+  expect make(Lineup(log), 7).full_scale == 84
 }
 
 type Name = ann | bo | cy
@@ -36,12 +36,12 @@ type HalfYear = Int where 0 <= it <= 180  // January to June of 1970.
 test "later months never remove a stain" (early: List<(HalfYear, Name)>, late: List<(u8, Name)>) {
   var mentions = early.map(((day, name)) => Mention { day, name: name.name })
   mentions.push(Mention { day: 0, name: "ann" })
-  before = make(logbook.gather(mentions), 14)
+  before = make(Lineup(logbook.gather(mentions)), 14)
   for (day, name) in late {
     mentions.push(Mention { day: 181 + Int(day), name: name.name })
   }
 
-  after = make(logbook.gather(mentions), 14)
+  after = make(Lineup(logbook.gather(mentions)), 14)
 
   for face in before.faces {
     had = stains_of(before, face.name)
@@ -65,7 +65,7 @@ fn drawn_stains(batik: Batik, crack: Crack) -> List<Stain> {
 const unfinished_march = "2026-01-20 Ann\n2026-02-27 Bo\n2026-03-01 Bo\n"
 
 fn stains_on_ann_after(more: Str) -> List<Text> {
-  batik = make(logbook.parse("{unfinished_march}{more}"), 14)
+  batik = make(Lineup(logbook.parse("{unfinished_march}{more}")), 14)
   drawn_stains(batik, batik.faces[0].cracks[0]).map(stain => "{stain.name} to {stain.end}")
 }
 
@@ -82,8 +82,8 @@ test "a mention on the log's last date takes that day out of the silence, with a
   expect stains_on_ann_after("2026-03-01 Ann") == ["Bo to 2026-02-28"]
 
   fortnight = "2026-01-01 Ann\n2026-01-15 Bo\n"
-  expect make(logbook.parse(fortnight), 14).faces[0].mood() == :staring
-  expect make(logbook.parse("{fortnight}2026-01-15 Ann"), 14).faces[0].mood() == :asleep
+  expect make(Lineup(logbook.parse(fortnight)), 14).faces[0].mood() == :staring
+  expect make(Lineup(logbook.parse("{fortnight}2026-01-15 Ann")), 14).faces[0].mood() == :asleep
 }
 
 // Checks that each stain of `before` is in the same place in `after`. Only one from the last month
@@ -116,13 +116,13 @@ type Diary = List<(Wait, Name, List<Name>)> where it.size <= 20
 test "a log that grows a day at a time never loses a stain" (diary: Diary, patience: Wait) {
   var day = 0, mentions: List<Mention> = [Mention { day, name: "ann" }]
   for (wait, first, others) in diary {
-    earlier = logbook.gather(mentions)
+    earlier = Lineup(logbook.gather(mentions))
     day += wait
     for name in [first] + others { mentions.push(Mention { day, name: name.name }) }
-    later = logbook.gather(mentions)
+    later = Lineup(logbook.gather(mentions))
 
     // `later_mentions_keep_stains` starts from this.
-    claim later.continues(earlier, earlier.last_day())
+    claim later.continues(earlier)
     expect_stains_kept(make(earlier, patience), make(later, patience))
   }
 }

@@ -1,7 +1,10 @@
 import ./batik
+import ./lineup { Lineup }
 import ./logbook
 
-fn drawn(source: Str) -> Text { draw(batik.make(logbook.parse(source), 14), 1380).xml() }
+fn drawn(source: Str) -> Text {
+  draw(batik.make(Lineup(logbook.parse(source)), 14), 1380).xml()
+}
 
 test "every month is named, and only those with mentions have dye" {
   svg = drawn("2025-12-31 Ann\n2026-02-01 Bo")

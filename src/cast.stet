@@ -22,11 +22,18 @@ pub type Cast {
   pub readonly members: List<Member>,
   spellings: Map<Text, Size>,  // From the key of each `name` and `also` to its member's position.
   used_colors: Set<u32>,
+  others: Settings = Settings {},  // For every name outside the cast.
 }
 
 pub fn Cast.new() -> Cast { Cast { members: [], spellings: Map(), used_colors: Set() } }
 
 fn Cast.position_of(self, name: Str) -> Size? { @spellings.get(name_key(name)) }
+
+pub fn Cast.hide_others(edit self) { @others.is_hidden = true }
+
+pub fn Cast.settings_of(self, name: Str) -> Settings {
+  if @position_of(name) is some(position) { @members[position].settings } else { @others }
+}
 
 // How a name from the log is spelled on its face.
 pub fn Cast.spelling_of(self, name: Str) -> Text {

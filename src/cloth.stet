@@ -2,15 +2,18 @@
 //
 // Real batik is crackled all over. This cloth isn't, since every crack has to stand for a gap.
 import markup
+import time { Date, DayNumber, YearMonth }
 import ./batik { Batik }
 import ./drawing { number }
 
 const patterns: Html = embed "cloth.svg"
 
-// Dark cotton with a kawung print, where each bath has left a tide mark, the first at the top.
+// Dark cotton with a kawung print, where each bath has left a tide mark. The first month is at
+// the top.
 pub fn ground(batik: Batik, width: F64, height: F64) -> Html {
-  start = batik.baths[0].first
-  per_day = height / F64(batik.baths[batik.baths.size - 1].last + 1 - start)
+  start = month_of(batik.first_day).first_day().day_number()
+  end = month_of(batik.last_day).last_day().day_number()
+  per_day = height / F64(end + 1 - start)
   var tides = List<Html>()
   for bath in batik.baths {
     top = F64(bath.first - start) * per_day
@@ -30,6 +33,8 @@ pub fn ground(batik: Batik, width: F64, height: F64) -> Html {
     {hem(width, height)}
     """
 }
+
+fn month_of(day: DayNumber) -> YearMonth { Date.from_day_number(day).year_month() }
 
 // A border of wax lines and dots, as drawn by an unsteady hand.
 fn hem(width: F64, height: F64) -> Html {

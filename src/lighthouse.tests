@@ -1,5 +1,6 @@
 import ./baths
 import ./cracks { Crack }
+import ./lineup { Lineup }
 
 fn cracks_of(log: Logbook, name: Str) -> List<Crack> {
   subject = log.subjects.first_where(other => other.name == name) else panic("no such name")
@@ -14,7 +15,7 @@ test "every seed tells the story, within one year" (seed: Int) {
   expect cracks_of(log, "The cat").map(crack => crack.is_sealed) == [true]
   expect cracks_of(log, "Letters to Ada").map(crack => crack.is_sealed) == [false]
 
-  dyes = baths.prepare(log).map(bath => log.subjects[bath.dye].name)
+  dyes = baths.prepare(Lineup(log)).map(bath => log.subjects[bath.dye].name)
   expect dyes.size == 12
   expect dyes[0] == "Letters to Ada" and dyes[11] == "Voice in the fog"
 }

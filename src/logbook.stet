@@ -164,14 +164,6 @@ pub spec fn Logbook.runs_between(self, first: Int, last: Int) -> Bool {
     }
 }
 
-// Whether this is the `earlier` log with more mentions, all of them after the day `end`.
-pub spec fn Logbook.continues(self, earlier: Logbook, end: Int) -> Bool {
-  earlier.subjects.size <= @subjects.size and every id, subject in @subjects {
-    had = subject.days.filter(day => day <= end)
-    if id < earlier.subjects.size { had == earlier.subjects[id].days } else { had.is_empty() }
-  }
-}
-
 pub fn Logbook.first_day(self) -> DayNumber {
   claim any subject in @subjects { subject.days.has(result) }
   claim every subject in @subjects {

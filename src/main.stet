@@ -8,6 +8,7 @@ import ./batik { Batik }
 import ./cast { Cast }
 import ./cracks { Days }
 import ./lighthouse
+import ./lineup { Lineup }
 import ./logbook { BadLine, EmptyLog, Logbook }
 import ./poster
 import ./story
@@ -18,12 +19,15 @@ data Options {
   log: cli.FileOrDash?,
   out: cli.FileOrDash?,  // save to this file, and print nothing
   cast: cli.File?,       // give names their own settings, from this file
+  only: Bool,            // hide every name that isn't in the cast
   silence: Days = 14,    // how many days without a mention crack the wax
   title: Text?,          // the words at the top of the poster
   seed: Int = 1,         // model other faces, and invent another year
   print_log: Bool,       // write the log as it was read or invented, in place of the poster
   print_story: Bool,     // write the poster's facts, in place of the poster
-} where not (print_log and print_story), "--print-log and --print-story can't be used together"
+}
+  where not (print_log and print_story), "--print-log and --print-story can't be used together",
+    not only or cast is not none, "--only needs a --cast"
 
 Options is cli.Cli {
   log as "LOG", out as "-o --out FILE", cast as "--cast FILE", silence as "--silence DAYS"
@@ -41,9 +45,12 @@ fn read_cast(options: Options) -> Cast {
     fail Failure { exit_code: 2, message: "couldn't read the cast: {e}" }
   }
 
-  cast.parse(source) catch line {
+  var parsed = cast.parse(source) catch line {
     fail Failure { exit_code: 2, message: "cast line {line.number}: {line.mistake.message}" }
   }
+
+  if options.only { parsed.hide_others() }
+  parsed
 }
 
 fn read_log(file: cli.FileOrDash, out: Path?) -> Logbook {
@@ -112,7 +119,14 @@ fn make_batik(log: Logbook, cast: Cast, options: Options) -> Batik {
     Log.line("silence: warning: the log never mentions {system.unquoted_line(name)}")
   }
 
-  batik.make(cast.respell(log), options.silence)
+  lineup = Lineup(log, cast) catch _ {
+    fail Failure {
+      exit_code: 1,
+      message: "no faces are left, since every name in the log is hidden",
+    }
+  }
+
+  batik.make(lineup, options.silence)
 }
 
 fn run(options: Options) {

@@ -267,3 +267,54 @@ test "a cast applies to the keeper's log too" with scenarios {
     expect run_command("--cast cast --title Log") == run_command("- --title Log", input: log)
   })
 }
+
+test "a hidden name leaves nothing on the poster, whatever else is set" with scenarios {
+  cast_text = each(
+    "name Plumber\nalso Drains\nhidden",
+    "name Plumber\nalso Drains\nhidden\nsilence 2\nundyed\ncolour #010203",
+  )
+  with_tool(() => {
+    log = "{calls}2026-01-02 plumber\n2026-01-02 Drains\n"
+    expect run_with_cast("", cast_text, log) == run_command("calls")
+    expect run_with_cast("--only", "name Ann\nname Bo", log) == run_command("calls")
+  })
+}
+
+test "a hidden name's mentions still count for the story's dates" with scenarios {
+  with_tool(() => {
+    log = "2025-12-30 Bank\n2026-01-31 Ann\n2026-02-20 Bank\n"
+    stdout = """
+      story 2025-12-30 to 2026-02-20
+      name Ann
+        staring, coats 1, silence 14
+        crack 2026-02-01 to 2026-02-20, days 20, open
+      bath 2026-01 Ann
+
+      """
+    expect run_with_cast("--print-story", "name Bank\nhidden", log) == CommandResult { stdout }
+    svg = run_with_cast("", "name Bank\nhidden", log).stdout
+    expect svg.contains(">30 Dec 2025 – 20 Feb 2026 · 1 coat of wax · 1 crack<")
+    expect not svg.contains("Bank")
+  })
+}
+
+test "with no face left, nothing is written" with scenarios {
+  options = each("", "--print-story", "-o old.svg")
+  with_tool(() => {
+    no_faces = refusal(1, "no faces are left, since every name in the log is hidden")
+    log = "2026-03-01 plumber\n2026-04-01 Drains\n"
+    expect run_with_cast(options, "name Plumber\n  also Drains\n  hidden\n", log) == no_faces
+    expect run_with_cast("--only {options}", "", log) == no_faces
+    warning = "silence: warning: the log never mentions Plummer\n"
+    expect run_with_cast("--only {options}", "name Plummer", log)
+      == CommandResult { ..no_faces, stderr: warning + no_faces.stderr }
+    expect read_file("old.svg") == old_poster
+  })
+}
+
+test "--only needs a cast" with scenarios {
+  options = each("", "--print-log", "--print-story")
+  with_tool(() => {
+    expect run_command("calls --only {options}") == refusal(2, "--only needs a --cast (see --help)")
+  })
+}

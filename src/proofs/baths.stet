@@ -1,9 +1,9 @@
 // Why judging each run of sorted entries gives every month its rightful dye.
 part of baths
 
-spec fn entries_of(subjects: [Subject]) -> [Entry] {
-  last = subjects.last() else return []
-  entries_of(subjects[..subjects.size - 1]) + last.days.map(day => (day, subjects.size - 1))
+spec fn entries_of(characters: [Character]) -> [Entry] {
+  last = characters.last() else return []
+  entries_of(characters[..characters.size - 1]) + last.days.map(day => (day, characters.size - 1))
 }
 
 spec fn is_bath_for(bath: Bath, run: [Entry]) -> Bool {
@@ -26,28 +26,28 @@ spec fn leads(leader: Size, run: [Entry]) -> Bool {
 }
 
 proof fn leaders_win_their_months(
-  subjects: [Subject],
+  characters: [Character],
   entries: [Entry],
   runs: [List<Entry>],
   baths: [Bath],
 ) {
-  require entries.is_sorted(), is_permutation(entries, entries_of(subjects))
+  require entries.is_sorted(), is_permutation(entries, entries_of(characters))
   require runs == entries.chunks_by(entry => month_of(entry.0))
   require baths.size == runs.size, every i, bath in baths { is_bath_for(bath, runs[i]) }
 
-  claim are_baths_of(baths, subjects)
+  claim are_baths_of(baths, characters)
 
   runs_are_whole_months(entries)
-  prove every i, bath in baths { has_winning_dye(bath, subjects) } by {
+  prove every i, bath in baths { has_winning_dye(bath, characters) } by {
     prove runs[i] == entries.filter(entry => month_of(entry.0) == month_of(runs[i][0].0))
     prove every entry in entries {
       bath.spans(entry.0) == (month_of(entry.0) == month_of(runs[i][0].0))
     }
 
-    leader_wins(subjects, entries, runs[i], bath)
+    leader_wins(characters, entries, runs[i], bath)
   }
 
-  entries_match(subjects)
+  entries_match(characters)
 }
 
 // Sorting puts each month's entries side by side, so a run has all of them.
@@ -87,49 +87,49 @@ proof fn runs_are_whole_months(entries: [Entry]) {
   }
 }
 
-proof fn entries_match(subjects: [Subject]) {
-  claim every entry in entries_of(subjects) {
-    entry.1 < subjects.size and subjects[entry.1].days.has(entry.0)
+proof fn entries_match(characters: [Character]) {
+  claim every entry in entries_of(characters) {
+    entry.1 < characters.size and characters[entry.1].days.has(entry.0)
   }
 
-  claim every id, subject in subjects {
-    every day in subject.days { entries_of(subjects).has((day, id)) }
+  claim every id, character in characters {
+    every day in character.days { entries_of(characters).has((day, id)) }
   }
 }
 
-proof fn counts_match(subjects: [Subject], bath: Bath, id: Size) {
-  claim entries_of(subjects).count(entry => entry.1 == id and bath.spans(entry.0))
-    == if id < subjects.size { mentions_during(bath, subjects[id].days) } else { 0 }
+proof fn counts_match(characters: [Character], bath: Bath, id: Size) {
+  claim entries_of(characters).count(entry => entry.1 == id and bath.spans(entry.0))
+    == if id < characters.size { mentions_during(bath, characters[id].days) } else { 0 }
 }
 
-// Counting in a month's run of entries is the same as counting in each subject's days.
-proof fn leader_wins(subjects: [Subject], entries: [Entry], run: [Entry], bath: Bath) {
-  require entries.is_sorted(), is_permutation(entries, entries_of(subjects))
+// Counting in a month's run of entries is the same as counting in each character's days.
+proof fn leader_wins(characters: [Character], entries: [Entry], run: [Entry], bath: Bath) {
+  require entries.is_sorted(), is_permutation(entries, entries_of(characters))
   require run == entries.filter(entry => bath.spans(entry.0))
   require leads(bath.dye, run)
-  claim has_winning_dye(bath, subjects)
+  claim has_winning_dye(bath, characters)
 
-  entries_match(subjects)
+  entries_match(characters)
   prove every entry in run {
-    entry.1 < subjects.size and subjects[entry.1].days.has(entry.0) and bath.spans(entry.0)
+    entry.1 < characters.size and characters[entry.1].days.has(entry.0) and bath.spans(entry.0)
   }
 
-  prove every id, subject in subjects {
-    entry_count(run, id) == mentions_during(bath, subject.days)
+  prove every id, character in characters {
+    entry_count(run, id) == mentions_during(bath, character.days)
   } by {
-    counts_match(subjects, bath, id)
+    counts_match(characters, bath, id)
   }
 
   prove every i in 0..run.size {
     every j in i..run.size { run[i] <= run[j] }
   }
 
-  prove every id, subject in subjects {
+  prove every id, character in characters {
     if entry_count(run, id) == entry_count(run, bath.dye) {
-      wins_tie(bath, subjects[bath.dye].days, subject.days, id)
+      wins_tie(bath, characters[bath.dye].days, character.days, id)
     }
   } by {
-    prove every day in subject.days {
+    prove every day in character.days {
       if bath.spans(day) { run.has((day, id)) }
     }
   }
@@ -142,28 +142,23 @@ pub proof fn same_month(bath: Bath, other: Bath, day: DayNumber) {
 }
 
 // A month has only one winner, and mentions that come after it don't change who that is.
-pub proof fn finished_month_keeps_dye(
-  bath: Bath,
-  again: Bath,
-  earlier: Logbook,
-  later: Logbook,
-  end: Int,
-) {
-  require later.continues(earlier, end)
-  require bath.first == again.first, bath.last == again.last, bath.last <= end
-  require has_winning_dye(bath, earlier.subjects), has_winning_dye(again, later.subjects)
+pub proof fn finished_month_keeps_dye(bath: Bath, again: Bath, earlier: Lineup, later: Lineup) {
+  require later.continues(earlier)
+  require bath.first == again.first, bath.last == again.last, bath.last <= earlier.last_day
+  require has_winning_dye(bath, earlier.characters), has_winning_dye(again, later.characters)
 
   claim bath.dye == again.dye
 
-  prove every subject in later.subjects {
-    mentions_during(again, subject.days)
-      == mentions_during(bath, subject.days.filter(day => day <= end))
+  end = earlier.last_day
+  prove every character in later.characters {
+    mentions_during(again, character.days)
+      == mentions_during(bath, character.days.filter(day => day <= end))
   }
 
   // If the two winners differed, they'd tie, and each would have to answer the other's last
   // mention.
-  ours = earlier.subjects[bath.dye].days
-  prove ours == later.subjects[bath.dye].days.filter(day => day <= end)
+  ours = earlier.characters[bath.dye].days
+  prove ours == later.characters[bath.dye].days.filter(day => day <= end)
   at = ours.find_last_where(day => bath.spans(day)) else 0
   prove bath.spans(ours[at])
   prove every day in ours { not bath.spans(day) or day <= ours[at] }

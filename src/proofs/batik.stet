@@ -1,15 +1,15 @@
 // Why a log that goes on keeps its cracks, its baths, and so its stains.
 part of batik
 
-proof fn days_are_kept(earlier: Logbook, later: Logbook, end: Int, id: Int) {
-  require later.continues(earlier, end), 0 <= id < later.subjects.size
+proof fn days_are_kept(earlier: Lineup, later: Lineup, id: Int) {
+  require later.continues(earlier), 0 <= id < later.characters.size
 
-  claim every day in later.subjects[id].days {
-    day > end or id < earlier.subjects.size and earlier.subjects[id].days.has(day)
+  claim every day in later.characters[id].days {
+    day > earlier.last_day or id < earlier.characters.size and earlier.characters[id].days.has(day)
   }
 
-  claim if id < earlier.subjects.size {
-    every day in earlier.subjects[id].days { later.subjects[id].days.has(day) }
+  claim if id < earlier.characters.size {
+    every day in earlier.characters[id].days { later.characters[id].days.has(day) }
   }
 }
 
@@ -49,50 +49,42 @@ spec fn is_same_bath(bath: Bath, again: Bath, end: Int) -> Bool {
     and (again.dye == bath.dye or end < bath.last)
 }
 
-proof fn bath_stays(bath: Bath, before: Batik, earlier: Logbook, after: Batik, later: Logbook) {
-  require before.shows(earlier), after.shows(later), later.continues(earlier, before.last_day)
+proof fn bath_stays(bath: Bath, before: Batik, earlier: Lineup, after: Batik, later: Lineup) {
+  require before.shows(earlier), after.shows(later), later.continues(earlier)
   require before.baths.has(bath)
 
   claim any again in after.baths { is_same_bath(bath, again, before.last_day) }
 
-  end = before.last_day
-  days_are_kept(earlier, later, end, bath.dye)
-  day = earlier.subjects[bath.dye].days.first_where(other => bath.spans(other)) else 0
-  prove bath.spans(day) and later.subjects[bath.dye].days.has(day)
+  days_are_kept(earlier, later, bath.dye)
+  day = earlier.characters[bath.dye].days.first_where(other => bath.spans(other)) else 0
+  prove bath.spans(day) and later.characters[bath.dye].days.has(day)
   again = after.baths.first_where(other => other.spans(day)) else bath
   baths.same_month(bath, again, day)
-  if bath.last <= end {
-    baths.finished_month_keeps_dye(bath, again, earlier, later, end)
-  }
+  if bath.last <= before.last_day { baths.finished_month_keeps_dye(bath, again, earlier, later) }
 }
 
 proof fn face_keeps_crack(
-  earlier: Logbook,
+  earlier: Lineup,
   before: Batik,
-  later: Logbook,
+  later: Lineup,
   after: Batik,
   id: Size,
   crack: Crack,
 ) {
   require before.shows(earlier), after.shows(later), before.patience == after.patience
-  require later.continues(earlier, before.last_day)
+  require later.continues(earlier)
   require id < before.faces.size, before.faces[id].cracks.has(crack)
 
   claim any grown in after.faces[id].cracks { has_grown(crack, grown) }
   claim crack.last <= before.last_day and (crack.is_sealed or crack.last == before.last_day)
 
-  prove before.last_day <= after.last_day by {
-    last = earlier.subjects.find_where(subject => subject.days.has(before.last_day)) else 0
-    days_are_kept(earlier, later, before.last_day, last)
-  }
-
   crack_stays(
     crack,
     before.faces[id].cracks,
-    earlier.subjects[id].days,
+    earlier.characters[id].days,
     before.last_day,
     after.faces[id].cracks,
-    later.subjects[id].days,
+    later.characters[id].days,
     after.last_day,
     before.patience,
   )
