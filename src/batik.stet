@@ -10,7 +10,7 @@ import ./lineup { Lineup }
 import ./logbook { MentionDays }
 import ./stains { Stretch }
 
-pub data Face { name: Text, color: Color, coats: Size, cracks: List<Crack> }
+pub data Face { name: Text, color: Color, coats: Size, patience: Days, cracks: List<Crack> }
 
 // Only `make` can build one, so whatever is drawn is true to some log.
 pub type Batik {
@@ -19,7 +19,7 @@ pub type Batik {
   pub readonly baths: Baths,
   pub readonly first_day: DayNumber,
   pub readonly last_day: DayNumber,
-  pub readonly patience: Days,
+  pub readonly patience: Days,  // For each face that has none of its own.
   pub readonly full_scale: Days,
 }
 
@@ -33,7 +33,8 @@ pub spec fn Batik.shows(self, lineup: Lineup) -> Bool {
       character = lineup.characters[id]
       face.name == character.name
         and face.coats == character.days.size
-        and cracks.are_cracks_of(face.cracks, character.days, @last_day, @patience)
+        and face.patience == (character.settings.patience else @patience)
+        and cracks.are_cracks_of(face.cracks, character.days, @last_day, face.patience)
     }
 }
 
@@ -57,23 +58,27 @@ pub fn make(lineup: Lineup, patience: Days) -> Batik {
   for at, character in lineup.characters {
     invariant faces.size == at
     invariant every id, face in faces {
-      face.name == lineup.characters[id].name and face.coats == lineup.characters[id].days.size
+      face.name == lineup.characters[id].name
+        and face.coats == lineup.characters[id].days.size
+        and face.patience == (lineup.characters[id].settings.patience else patience)
     }
 
     invariant every id, face in faces {
-      cracks.are_cracks_of(face.cracks, lineup.characters[id].days, last_day, patience)
+      cracks.are_cracks_of(face.cracks, lineup.characters[id].days, last_day, face.patience)
     }
 
     invariant every face in faces {
       every crack in face.cracks { crack.days() <= longest }
     }
 
-    found = cracks.find(character.days, last_day, patience)
+    own_patience = character.settings.patience else patience
+    found = cracks.find(character.days, last_day, own_patience)
     for crack in found { longest = max(longest, crack.days()) }
     faces.push(Face {
       name: character.name,
       color: palette[at],
       coats: character.days.size,
+      patience: own_patience,
       cracks: found,
     })
   }
@@ -135,6 +140,8 @@ spec fn is_still_soaking(before: Batik, crack: Crack, stain: Stretch, kept: Stre
       and bath.spans(crack.first + kept.until - 1)
   }
 }
+
+pub fn Batik.has_own_patience(self, face: Face) -> Bool { face.patience != @patience }
 
 pub fn Batik.color_of(self, dye: Size) -> Color { @faces[dye].color }
 

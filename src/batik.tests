@@ -1,4 +1,5 @@
 import time { Date }
+import ./cast
 import ./logbook { Mention }
 
 fn stains_of(batik: Batik, name: Str) -> List<Text> {
@@ -28,6 +29,15 @@ test "a poster's scale is its longest gap on any face, or 12 long silences if th
   log = logbook.parse("2026-01-01 Ann\n2026-01-20 Bo\n2026-03-01 Ann\n2026-04-11 Bo")
   expect make(Lineup(log), 6).full_scale == 80
   expect make(Lineup(log), 7).full_scale == 84
+}
+
+test "a face's own silence changes the scale only by the cracks that it makes" {
+  log = logbook.parse("2026-01-01 Ann\n2026-01-20 Bo\n2026-03-01 Ann\n2026-04-11 Bo")
+  expect make(Lineup(log, cast.parse("name Bo\nsilence 80")), 2).full_scale == 80
+  expect make(Lineup(log, cast.parse("name Bo\nsilence 81")), 2).full_scale == 58
+  expect make(Lineup(log, cast.parse("name Bo\nhidden")), 2).full_scale == 58
+  expect make(Lineup(log, cast.parse("name Ann\nsilence 1\nname Bo\nsilence 1")), 7).full_scale
+    == 84
 }
 
 type Name = ann | bo | cy

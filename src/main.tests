@@ -318,3 +318,53 @@ test "--only needs a cast" with scenarios {
     expect run_command("calls --only {options}") == refusal(2, "--only needs a --cast (see --help)")
   })
 }
+
+test "a face's own silence says when it cracks, and so which dyes enter" with scenarios {
+  with_tool(() => {
+    cast_text = "name Gran\nsilence 35\nname Piano\nsilence 3\n"
+    log = """
+      2026-01-01 Gran
+      2026-01-02 Piano
+      2026-01-04 Ann
+      2026-02-05 Gran
+      2026-02-06 Piano
+      2026-03-13 Gran
+      2026-03-16 Piano
+      """
+    stdout = """
+      story 2026-01-01 to 2026-03-16
+      name Gran
+        mended, coats 3, silence 35
+        crack 2026-02-06 to 2026-03-12, days 35, sealed
+          stain 2026-03 Piano
+      name Piano
+        mended, coats 3, silence 3
+        crack 2026-01-03 to 2026-02-05, days 34, sealed
+          stain 2026-01 Ann
+          stain 2026-02 Piano
+        crack 2026-02-07 to 2026-03-15, days 37, sealed
+          stain 2026-02 Piano
+          stain 2026-03 Piano
+      name Ann
+        staring, coats 1, silence 30
+        crack 2026-01-05 to 2026-03-16, days 71, open
+          stain 2026-02 Piano
+          stain 2026-03 Piano
+      bath 2026-01 Ann
+      bath 2026-02 Piano
+      bath 2026-03 Piano
+
+      """
+    expect run_with_cast("--print-story --silence 30", cast_text, log) == CommandResult { stdout }
+  })
+}
+
+test "the key gives a face's silence only if it differs from --silence" with scenarios {
+  with_tool(() => {
+    svg = run_with_cast("", "name Ann\nsilence 35", calls).stdout
+    expect svg.count(">cracks at ") == 1 and svg.contains(">cracks at 35 days of silence<")
+    expect svg.contains("a silence of 14 days or more, unless a name has its own below.")
+    expect run_with_cast("--silence 35", "name Ann\nsilence 35", calls)
+      == run_command("calls --silence 35")
+  })
+}

@@ -16,7 +16,7 @@ const heading_height = 250.0
 pub fn draw(batik: Batik, title: Str, seed: Int) -> Text {
   baths_top = heading_height + gallery.height(batik.faces.size, inner_width) + 25.0
   key_top = baths_top + 50.0 + calendar.height
-  height = (key_top + 50.0 + key.height(batik.faces.size, inner_width) + 95.0).ceil()
+  height = (key_top + 50.0 + key.height(batik, inner_width) + 95.0).ceil()
   svg: Html = """
     <svg xmlns="http://www.w3.org/2000/svg" viewBox="0 0 {width} {height}" font-family="Georgia, 'Liberation Serif', 'Times New Roman', serif" fill="#e6e2bd">
     <title>{title}</title>
@@ -28,8 +28,8 @@ pub fn draw(batik: Batik, title: Str, seed: Int) -> Text {
     <g transform="translate(0 46)">{calendar.draw(batik, inner_width)}</g>
     </g>
     <g transform="translate({margin} {number(key_top)})">
-    {caption("The worst fractures", "A crack is a silence of {batik.patience.with_noun("day", "days")} or more. The longer the silence, the farther it runs.")}
-    <g transform="translate(0 50)">{key.draw(batik.faces, inner_width)}</g>
+    {caption("The worst fractures", crack_rule(batik))}
+    <g transform="translate(0 50)">{key.draw(batik, inner_width)}</g>
     </g>
     {cloth.light(width, height)}
     </svg>
@@ -48,6 +48,13 @@ fn heading(batik: Batik, title: Str) -> Html {
     <text x="{width / 2.0}" y="216" font-size="23" font-style="italic" opacity=".8">{key.span(batik.first_day, batik.last_day)} · {coats} of wax · {cracks}</text>
     </g>
     """
+}
+
+fn crack_rule(batik: Batik) -> Text {
+  days = batik.patience.with_noun("day", "days")
+  has_exceptions = batik.faces.any(face => batik.has_own_patience(face))
+  unless = if has_exceptions { ", unless a name has its own below" } else { "" }
+  "A crack is a silence of {days} or more{unless}. The longer the silence, the farther it runs."
 }
 
 // A ruled line under a section's name, with a note on the right.

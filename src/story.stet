@@ -8,7 +8,7 @@ pub fn text(batik: Batik) -> Text {
   var story = "story {span(batik.first_day, batik.last_day)}\n"
   for face in batik.faces {
     story.add("name {face.name}\n")
-    story.add("  {face.mood().name}, coats {face.coats}, silence {batik.patience}\n")
+    story.add("  {face.mood().name}, coats {face.coats}, silence {face.patience}\n")
     for crack in face.cracks {
       state = if crack.is_sealed { "sealed" } else { "open" }
       story.add("  crack {span(crack.first, crack.last)}, days {crack.days()}, {state}\n")

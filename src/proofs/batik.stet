@@ -86,6 +86,6 @@ proof fn face_keeps_crack(
     after.faces[id].cracks,
     later.characters[id].days,
     after.last_day,
-    before.patience,
+    before.faces[id].patience,
   )
 }
