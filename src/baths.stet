@@ -2,15 +2,15 @@
 part proofs/baths
 
 import time { Date, DayNumber, YearMonth }
-import ./lineup { Lineup, Character }
+import ./lineup { Character, Lineup }
 
 // One calendar month. Its dye is the position, in the lineup, of the name that dominated it.
 pub data Bath { first: DayNumber, last: DayNumber, dye: Size } where first <= last
 
-// Baths follow one another. A month with no mentions is clear water, and isn't listed.
+// Baths follow one another. A month with no bids is clear water, and isn't listed.
 pub type Baths = List<Bath> where every i in 1..it.size { it[i - 1].last < it[i].first }
 
-// A mention's day, and the position of its name in the lineup.
+// A bid's day, and the position of its name in the lineup.
 type Entry = (DayNumber, Size)
 
 pub spec fn Bath.spans(self, day: Int) -> Bool { @first <= day <= @last }
@@ -25,11 +25,11 @@ pub fn prepare(lineup: Lineup) -> Baths {
   baths
 }
 
-// Each month with a mention has a bath, in the colour of the name that won it.
+// Each month with a bid has a bath, in the colour of the name that won it.
 pub spec fn are_baths_of(baths: [Bath], characters: [Character]) -> Bool {
   (every bath in baths { is_one_month(bath) and has_winning_dye(bath, characters) })
     and every character in characters {
-      every day in character.days {
+      every day in character.bids() {
         any bath in baths { bath.spans(day) }
       }
     }
@@ -40,13 +40,14 @@ pub spec fn is_one_month(bath: Bath) -> Bool {
   every day: DayNumber { bath.spans(day) == (month_of(day) == month_of(bath.first)) }
 }
 
-// The dye's name was mentioned during the bath, and no other was mentioned more.
+// The dye's name was mentioned during the bath, and no other that may win it was mentioned more.
 pub spec fn has_winning_dye(bath: Bath, characters: [Character]) -> Bool {
   winner = characters.get(bath.dye) else return false
-  most = mentions_during(bath, winner.days)
+  most = mentions_during(bath, winner.bids())
   most > 0 and every id, rival in characters {
-    mentions_during(bath, rival.days) < most
-      or mentions_during(bath, rival.days) == most and wins_tie(bath, winner.days, rival.days, id)
+    mentions_during(bath, rival.bids()) < most
+      or mentions_during(bath, rival.bids()) == most
+        and wins_tie(bath, winner.bids(), rival.bids(), id)
   }
 }
 
@@ -77,7 +78,7 @@ fn entries_in_order(characters: [Character]) -> List<Entry> {
   for id, character in characters {
     invariant entries == entries_of(characters[..id])
 
-    for day in character.days { entries.push((day, id)) }
+    for day in character.bids() { entries.push((day, id)) }
   }
 
   entries.sort()

@@ -10,7 +10,14 @@ import ./lineup { Lineup }
 import ./logbook { MentionDays }
 import ./stains { Stretch }
 
-pub data Face { name: Text, color: Color, coats: Size, patience: Days, cracks: List<Crack> }
+pub data Face {
+  name: Text,
+  color: Color,
+  is_undyed: Bool,
+  coats: Size,
+  patience: Days,
+  cracks: List<Crack>,
+}
 
 // Only `make` can build one, so whatever is drawn is true to some log.
 pub type Batik {
@@ -32,6 +39,7 @@ pub spec fn Batik.shows(self, lineup: Lineup) -> Bool {
     and every id, face in @faces {
       character = lineup.characters[id]
       face.name == character.name
+        and face.is_undyed == character.settings.is_undyed
         and face.coats == character.days.size
         and face.patience == (character.settings.patience else @patience)
         and cracks.are_cracks_of(face.cracks, character.days, @last_day, face.patience)
@@ -50,6 +58,11 @@ pub fn make(lineup: Lineup, patience: Days) -> Batik {
     }
   }
 
+  // Nor does an undyed name ever colour a month.
+  claim every bath in result.baths {
+    bath.dye < result.faces.size and not result.faces[bath.dye].is_undyed
+  }
+
   months = baths.prepare(lineup)
   palette = dyes.assign(lineup.characters.size, months)
   last_day = lineup.last_day
@@ -59,6 +72,7 @@ pub fn make(lineup: Lineup, patience: Days) -> Batik {
     invariant faces.size == at
     invariant every id, face in faces {
       face.name == lineup.characters[id].name
+        and face.is_undyed == lineup.characters[id].settings.is_undyed
         and face.coats == lineup.characters[id].days.size
         and face.patience == (lineup.characters[id].settings.patience else patience)
     }
@@ -77,6 +91,7 @@ pub fn make(lineup: Lineup, patience: Days) -> Batik {
     faces.push(Face {
       name: character.name,
       color: palette[at],
+      is_undyed: character.settings.is_undyed,
       coats: character.days.size,
       patience: own_patience,
       cracks: found,

@@ -51,6 +51,7 @@ pub fn draw(batik: Batik, width: F64) -> Html {
 // How a face departs from the rules that the poster's captions give.
 fn remarks(batik: Batik, face: Face) -> List<Text> {
   var found = List<Text>()
+  if face.is_undyed { found.push("undyed") }
   if batik.has_own_patience(face) {
     found.push("cracks at {face.patience.with_noun("day", "days")} of silence")
   }

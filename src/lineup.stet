@@ -6,6 +6,13 @@ import ./logbook { Logbook, MentionDays, Subject }
 // A name that gets a face.
 pub data Character { name: Text, days: MentionDays, settings: Settings }
 
+// The mentions that count toward winning a month.
+pub fn Character.bids(self) -> [DayNumber] {
+  claim result == if @settings.is_undyed { [] } else { @days }
+
+  if @settings.is_undyed { [] } else { @days }
+}
+
 // The characters are in the logbook's order. The dates are the whole log's, hidden names and all.
 pub type Lineup {
   pub readonly characters: List<Character>,

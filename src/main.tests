@@ -368,3 +368,99 @@ test "the key gives a face's silence only if it differs from --silence" with sce
       == run_command("calls --silence 35")
   })
 }
+
+test "a cast makes an unfair story fair" with scenarios {
+  with_tool(() => {
+    cast_text = """
+      name Gran
+        also Grandma
+        silence 35
+      name Sam
+        undyed
+      name New job
+        colour #c8402a
+      name Plumber
+        hidden
+      """
+    log = """
+      2026-01-01 Sam
+      2026-01-02 Gran
+      2026-01-05 Priya
+      2026-01-10 Priya
+      2026-01-12 Sam
+      2026-01-15 Plumber
+      2026-01-24 Sam
+      2026-02-01 Grandma
+      2026-02-05 Sam
+      2026-02-10 New job
+      2026-02-16 Sam
+      2026-02-20 New job
+      2026-02-27 Sam
+      2026-03-02 Gran
+      2026-03-04 New job
+      """
+    stdout = """
+      story 2026-01-01 to 2026-03-04
+      name Sam
+        asleep, coats 6, silence 14
+      name Gran
+        asleep, coats 3, silence 35
+      name Priya
+        staring, coats 2, silence 14
+        crack 2026-01-11 to 2026-03-04, days 53, open
+          stain 2026-01 Priya
+          stain 2026-02 New job
+          stain 2026-03 New job
+      name New job
+        asleep, coats 3, silence 14
+      bath 2026-01 Priya
+      bath 2026-02 New job
+      bath 2026-03 New job
+
+      """
+    expect run_with_cast("--print-story", cast_text, log) == CommandResult { stdout }
+  })
+}
+
+test "a month with only undyed and hidden names is clear water" with scenarios {
+  with_tool(() => {
+    cast_text = "name Sam\n  undyed\n  silence 40\nname Ann\nname Bo\n"
+    log = """
+      2025-12-30 Bank
+      2026-01-10 Ann
+      2026-01-20 Bank
+      2026-02-01 Sam
+      2026-03-05 Bo
+      2026-03-06 Sam
+      2026-03-07 Sam
+      2026-04-02 Bank
+      """
+    stdout = """
+      story 2025-12-30 to 2026-04-02
+      name Ann
+        staring, coats 1, silence 14
+        crack 2026-01-11 to 2026-04-02, days 82, open
+          stain 2026-01 Ann
+          stain 2026-03 Bo
+      name Sam
+        asleep, coats 3, silence 40
+      name Bo
+        staring, coats 1, silence 14
+        crack 2026-03-06 to 2026-04-02, days 28, open
+          stain 2026-03 Bo
+      bath 2026-01 Ann
+      bath 2026-03 Bo
+
+      """
+    expect run_with_cast("--print-story --only", cast_text, log) == CommandResult { stdout }
+  })
+}
+
+test "undyed names are marked and keep their cracks, even if no month has a dye" with scenarios {
+  with_tool(() => {
+    svg = run_with_cast("", "name Ann\nundyed\nname Bo\nundyed\nsilence 1", calls).stdout
+    expect svg.count(`class="crack"`) == 3 and svg.count(`class="bath"`) == 0
+    expect svg.contains(">undyed<") and svg.contains(">undyed · cracks at 1 day of silence<")
+    expect svg.contains("its busiest name that isn’t undyed, and stains")
+  })
+}

@@ -24,7 +24,7 @@ pub fn draw(batik: Batik, title: Str, seed: Int) -> Text {
     {heading(batik, title)}
     <g transform="translate({margin} {heading_height})">{gallery.draw(batik, inner_width, seed)}</g>
     <g transform="translate({margin} {number(baths_top)})">
-    {caption("The dye baths", "Each month has the colour of its busiest name, and stains every crack that lies open.")}
+    {caption("The dye baths", bath_rule(batik))}
     <g transform="translate(0 46)">{calendar.draw(batik, inner_width)}</g>
     </g>
     <g transform="translate({margin} {number(key_top)})">
@@ -48,6 +48,11 @@ fn heading(batik: Batik, title: Str) -> Html {
     <text x="{width / 2.0}" y="216" font-size="23" font-style="italic" opacity=".8">{key.span(batik.first_day, batik.last_day)} · {coats} of wax · {cracks}</text>
     </g>
     """
+}
+
+fn bath_rule(batik: Batik) -> Text {
+  unless = if batik.faces.any(face => face.is_undyed) { " that isn’t undyed" } else { "" }
+  "Each month has the colour of its busiest name{unless}, and stains every crack that lies open."
 }
 
 fn crack_rule(batik: Batik) -> Text {

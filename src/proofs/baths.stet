@@ -3,7 +3,7 @@ part of baths
 
 spec fn entries_of(characters: [Character]) -> [Entry] {
   last = characters.last() else return []
-  entries_of(characters[..characters.size - 1]) + last.days.map(day => (day, characters.size - 1))
+  entries_of(characters[..characters.size - 1]) + last.bids().map(day => (day, characters.size - 1))
 }
 
 spec fn is_bath_for(bath: Bath, run: [Entry]) -> Bool {
@@ -89,17 +89,17 @@ proof fn runs_are_whole_months(entries: [Entry]) {
 
 proof fn entries_match(characters: [Character]) {
   claim every entry in entries_of(characters) {
-    entry.1 < characters.size and characters[entry.1].days.has(entry.0)
+    entry.1 < characters.size and characters[entry.1].bids().has(entry.0)
   }
 
   claim every id, character in characters {
-    every day in character.days { entries_of(characters).has((day, id)) }
+    every day in character.bids() { entries_of(characters).has((day, id)) }
   }
 }
 
 proof fn counts_match(characters: [Character], bath: Bath, id: Size) {
   claim entries_of(characters).count(entry => entry.1 == id and bath.spans(entry.0))
-    == if id < characters.size { mentions_during(bath, characters[id].days) } else { 0 }
+    == if id < characters.size { mentions_during(bath, characters[id].bids()) } else { 0 }
 }
 
 // Counting in a month's run of entries is the same as counting in each character's days.
@@ -111,11 +111,11 @@ proof fn leader_wins(characters: [Character], entries: [Entry], run: [Entry], ba
 
   entries_match(characters)
   prove every entry in run {
-    entry.1 < characters.size and characters[entry.1].days.has(entry.0) and bath.spans(entry.0)
+    entry.1 < characters.size and characters[entry.1].bids().has(entry.0) and bath.spans(entry.0)
   }
 
   prove every id, character in characters {
-    entry_count(run, id) == mentions_during(bath, character.days)
+    entry_count(run, id) == mentions_during(bath, character.bids())
   } by {
     counts_match(characters, bath, id)
   }
@@ -126,10 +126,10 @@ proof fn leader_wins(characters: [Character], entries: [Entry], run: [Entry], ba
 
   prove every id, character in characters {
     if entry_count(run, id) == entry_count(run, bath.dye) {
-      wins_tie(bath, characters[bath.dye].days, character.days, id)
+      wins_tie(bath, characters[bath.dye].bids(), character.bids(), id)
     }
   } by {
-    prove every day in character.days {
+    prove every day in character.bids() {
       if bath.spans(day) { run.has((day, id)) }
     }
   }
@@ -151,14 +151,14 @@ pub proof fn finished_month_keeps_dye(bath: Bath, again: Bath, earlier: Lineup, 
 
   end = earlier.last_day
   prove every character in later.characters {
-    mentions_during(again, character.days)
-      == mentions_during(bath, character.days.filter(day => day <= end))
+    mentions_during(again, character.bids())
+      == mentions_during(bath, character.bids().filter(day => day <= end))
   }
 
   // If the two winners differed, they'd tie, and each would have to answer the other's last
   // mention.
-  ours = earlier.characters[bath.dye].days
-  prove ours == later.characters[bath.dye].days.filter(day => day <= end)
+  ours = earlier.characters[bath.dye].bids()
+  prove ours == later.characters[bath.dye].bids().filter(day => day <= end)
   at = ours.find_last_where(day => bath.spans(day)) else 0
   prove bath.spans(ours[at])
   prove every day in ours { not bath.spans(day) or day <= ours[at] }

@@ -56,8 +56,8 @@ proof fn bath_stays(bath: Bath, before: Batik, earlier: Lineup, after: Batik, la
   claim any again in after.baths { is_same_bath(bath, again, before.last_day) }
 
   days_are_kept(earlier, later, bath.dye)
-  day = earlier.characters[bath.dye].days.first_where(other => bath.spans(other)) else 0
-  prove bath.spans(day) and later.characters[bath.dye].days.has(day)
+  day = earlier.characters[bath.dye].bids().first_where(other => bath.spans(other)) else 0
+  prove bath.spans(day) and later.characters[bath.dye].bids().has(day)
   again = after.baths.first_where(other => other.spans(day)) else bath
   baths.same_month(bath, again, day)
   if bath.last <= before.last_day { baths.finished_month_keeps_dye(bath, again, earlier, later) }
