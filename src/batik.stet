@@ -58,18 +58,29 @@ pub fn make(lineup: Lineup, patience: Days) -> Batik {
     }
   }
 
+  // Nor does a face take a colour that the cast keeps for another name.
+  claim every id, face in result.faces {
+    if lineup.characters[id].settings.color is some(own) {
+      face.color == own
+    } else {
+      not lineup.reserved_colors.has(face.color)
+    }
+  }
+
   // Nor does an undyed name ever colour a month.
   claim every bath in result.baths {
     bath.dye < result.faces.size and not result.faces[bath.dye].is_undyed
   }
 
   months = baths.prepare(lineup)
-  palette = dyes.assign(lineup.characters.size, months)
+  chosen = lineup.characters.map(character => character.settings.color)
+  palette = dyes.assign(chosen, lineup.reserved_colors, months)
   last_day = lineup.last_day
 
   var faces = List<Face>(), longest: Days = 1
   for at, character in lineup.characters {
     invariant faces.size == at
+    invariant every id, face in faces { face.color == palette[id] }
     invariant every id, face in faces {
       face.name == lineup.characters[id].name
         and face.is_undyed == lineup.characters[id].settings.is_undyed

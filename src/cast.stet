@@ -21,7 +21,7 @@ pub data Member { name: Text, settings: Settings = Settings {} }
 pub type Cast {
   pub readonly members: List<Member>,
   spellings: Map<Text, Size>,  // From the key of each `name` and `also` to its member's position.
-  used_colors: Set<u32>,
+  pub readonly used_colors: Set<Color>,
   others: Settings = Settings {},  // For every name outside the cast.
 }
 
@@ -125,7 +125,7 @@ fn Cast.add(edit self, line: Line) {
     :undyed if not settings.is_undyed => settings.is_undyed = true
     :hidden if not settings.is_hidden => settings.is_hidden = true
     :color(color) if settings.color is none => {
-      if not @used_colors.add(color.rgba) { fail Mistake.used_color }
+      if not @used_colors.add(color) { fail Mistake.used_color }
       settings.color = color
     }
     :silence(_) | :undyed | :hidden | :color(_) => fail Mistake.repeated_setting

@@ -20,16 +20,38 @@ const vats: [Color; 12] = [
 
 const golden_angle = 2.399963229728653
 
-// Returns a colour for each subject. Those who dominated most months get the most distinct ones.
-pub fn assign(subject_count: Size, baths: [Bath]) -> List<Color> {
-  var months = List.filled(subject_count, 0)
+// Returns a colour for each face, which is its `chosen` one if it has that. Of the other faces,
+// those who dominated most months get the most distinct colours that aren't `reserved`.
+pub fn assign(chosen: [Color?], reserved: Set<Color>, baths: [Bath]) -> List<Color> {
+  claim result.size == chosen.size
+  claim every id, color in result {
+    if chosen[id] is some(own) { color == own } else { not reserved.has(color) }
+  }
+
+  var months = List.filled(chosen.size, 0)
   for bath in baths { months[bath.dye] += 1 }
 
-  var assigned = List.filled(subject_count, vats[0])
-  ranking = List.filled_by(subject_count, subject => subject).sorted_by(subject => -months[subject])
-  for rank, subject in ranking { assigned[subject] = vats.get(rank) else mixed(rank) }
+  // Faces with a chosen colour come last, so that they use up none of the clearest.
+  ranking =
+    List.filled_by(chosen.size, id => id).sorted_by(id => (chosen[id] is not none, -months[id]))
+  var ranks = List.filled(chosen.size, 0)
+  for rank, id in ranking { ranks[id] = rank }
 
-  assigned
+  free = clearest(chosen.size, reserved)
+  List.filled_by(chosen.size, id => chosen[id] else free[ranks[id]])
+}
+
+fn clearest(count: Size, reserved: Set<Color>) -> List<Color> {
+  claim every color in result { not reserved.has(color) }
+
+  var found = List<Color>(), rank = 0
+  while found.size < count {
+    color = vats.get(rank) else mixed(rank)
+    if not reserved.has(color) { found.push(color) }
+    rank += 1
+  }
+
+  found
 }
 
 // When the vats run out, this steps around the colour wheel. Lightness and chroma have unrelated
@@ -43,7 +65,16 @@ fn mixed(rank: Int) -> Color {
 }
 
 test "the name that dominated most gets the first vat" {
-  expect assign(3, [Bath { first: 0, last: 30, dye: 2 }]) == [vats[1], vats[2], vats[0]]
+  expect assign([none, none, none], Set(), [Bath { first: 0, last: 30, dye: 2 }])
+    == [vats[1], vats[2], vats[0]]
 }
 
-expect Set.of(assign(500, []).map(color => color.rgba)).size == 500
+expect Set.of(assign(List.filled(500, none), Set(), [])).size == 500
+
+test "a chosen colour uses up no vat, and a reserved one goes to nobody else" {
+  black = colors.rgb(0, 0, 0)
+  expect assign([black, none], Set.of([black]), []) == [black, vats[0]]
+  expect assign([none, vats[0], none], Set.of([vats[0], vats[2]]), [])
+    == [vats[1], vats[0], vats[3]]
+  expect assign([none], Set.of(vats[..] + [mixed(12)]), []) == [mixed(13)]
+}

@@ -1,4 +1,5 @@
 // Decides who is on the poster, and with what settings.
+import colors { Color }
 import time { DayNumber }
 import ./cast { Cast, Settings }
 import ./logbook { Logbook, MentionDays, Subject }
@@ -18,6 +19,7 @@ pub type Lineup {
   pub readonly characters: List<Character>,
   pub readonly first_day: DayNumber,
   pub readonly last_day: DayNumber,
+  pub readonly reserved_colors: Set<Color>,  // All of the cast's, even for names with no face.
 }
   claim @characters.size > 0
   claim every character in @characters {
@@ -29,6 +31,7 @@ pub data NoFaces {}
 pub fn Lineup.new(log: Logbook, cast: Cast = Cast()) -> Lineup {
   spec subjects = cast.respell(log).subjects
   claim fails == every subject in subjects { cast.settings_of(subject.name).is_hidden }
+  claim if succeeds { result.reserved_colors == cast.used_colors }
   claim if succeeds { log.runs_between(result.first_day, result.last_day) }
   claim if succeeds {
     result.characters.map(character => Subject { name: character.name, days: character.days })
@@ -47,7 +50,12 @@ pub fn Lineup.new(log: Logbook, cast: Cast = Cast()) -> Lineup {
     .filter(character => not character.settings.is_hidden)
 
   if characters.is_empty() { fail NoFaces {} }
-  Lineup { characters, first_day: merged.first_day(), last_day: merged.last_day() }
+  Lineup {
+    characters,
+    first_day: merged.first_day(),
+    last_day: merged.last_day(),
+    reserved_colors: cast.used_colors,
+  }
 }
 
 // Whether this is the `earlier` lineup with more mentions, all of them after its last day.

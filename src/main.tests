@@ -464,3 +464,18 @@ test "undyed names are marked and keep their cracks, even if no month has a dye"
     expect svg.contains("its busiest name that isn’t undyed, and stains")
   })
 }
+
+test "a name has the colour that the cast gives it, and no other name does" with scenarios {
+  with_tool(() => {
+    verdigris = "#12867c"  // Ann's, without a cast.
+    plain = run_command("calls").stdout
+    expect run_with_cast("", "name Ann\ncolour #C8402a\nname Bo\ncolour #c22b2e", calls).stdout
+      == plain.replace(verdigris, "#c8402a")
+    expect run_with_cast("", "name Bo\ncolour {verdigris}", calls).stdout
+      == plain.replace(verdigris, "swap").replace("#c22b2e", verdigris).replace("swap", "#c22b2e")
+    for faceless in ["name Bo\nhidden", "name Nobody"] {
+      svg = run_with_cast("", "{faceless}\ncolour {verdigris}", calls).stdout
+      expect svg.contains("Ann") and not svg.contains(verdigris)
+    }
+  })
+}
