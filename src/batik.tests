@@ -100,7 +100,6 @@ test "a mention on the log's last date takes that day out of the silence, with a
 // may have grown, or have the colour of a name that has since taken that month.
 fn expect_stains_kept(before: Batik, after: Batik) {
   last_month = Date.from_day_number(before.last_day).year_month()
-  leader = after.faces[after.baths[before.baths.size - 1].dye].name
   for id, face in before.faces {
     expect after.faces[id].name == face.name
     for at, crack in face.cracks {
@@ -111,6 +110,7 @@ fn expect_stains_kept(before: Batik, after: Batik) {
         if stain.end.year_month() < last_month {
           expect kept[place] == stain
         } else {
+          leader = after.faces[after.baths[before.baths.size - 1].dye].name
           expect kept[place].name == leader and kept[place].end.year_month() == last_month
           expect stain.end.day <= kept[place].end.day
           expect not crack.is_sealed or kept[place].end == stain.end
@@ -123,16 +123,48 @@ fn expect_stains_kept(before: Batik, after: Batik) {
 type Wait = Int where 1 <= it <= 20
 type Diary = List<(Wait, Name, List<Name>)> where it.size <= 20
 
-test "a log that grows a day at a time never loses a stain" (diary: Diary, patience: Wait) {
+data Role { patience: Wait?, is_undyed: Bool, is_hidden: Bool }
+
+fn cast_lines(name: Name, role: Role) -> Text {
+  var text = "name {name.name}\n"
+  if role.patience is some(days) { text.add("silence {days}\n") }
+  if role.is_undyed { text.add("undyed\n") }
+  if role.is_hidden { text.add("hidden\n") }
+  text
+}
+
+test "a log that grows a day at a time never loses a stain" (
+  diary: Diary,
+  patience: Wait,
+  ann: Role,
+  bo: Role,
+) {
+  text = cast_lines(:ann, Role { ..ann, is_hidden: false }) + cast_lines(:bo, bo)
+  members = cast.parse(each("", text))
   var day = 0, mentions: List<Mention> = [Mention { day, name: "ann" }]
   for (wait, first, others) in diary {
-    earlier = Lineup(logbook.gather(mentions))
+    earlier = Lineup(logbook.gather(mentions), members)
     day += wait
     for name in [first] + others { mentions.push(Mention { day, name: name.name }) }
-    later = Lineup(logbook.gather(mentions))
+    later = Lineup(logbook.gather(mentions), members)
 
     // `later_mentions_keep_stains` starts from this.
     claim later.continues(earlier)
     expect_stains_kept(make(earlier, patience), make(later, patience))
   }
+}
+
+test "one name's settings never change another face's cracks" (
+  entries: List<(HalfYear, Name)>,
+  bo: Role,
+  is_cy_too: Bool,
+) {
+  mentions = entries.map(((day, name)) => Mention { day, name: name.name })
+  log = logbook.gather(mentions + [Mention { day: 90, name: "ann" }])
+  text = cast_lines(:bo, bo) + if is_cy_too { "also cy" } else { "" }
+  expect cracks_on_ann(Lineup(log, cast.parse(text))) == cracks_on_ann(Lineup(log))
+}
+
+fn cracks_on_ann(lineup: Lineup) -> List<Crack> {
+  make(lineup, 14).faces.filter(face => face.name == "ann")[0].cracks
 }

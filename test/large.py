@@ -5,9 +5,9 @@ import subprocess
 from datetime import date, timedelta
 
 
-def poster(mentions):
+def poster(mentions, *options):
     log = "".join(f"{date(1, 1, 1) + timedelta(day)} name {name}\n" for day, name in mentions)
-    command = [os.environ["PROGRAM"], "-"]
+    command = [os.environ["PROGRAM"], "-", *options]
     svg = subprocess.run(command, input=log.encode(), stdout=subprocess.PIPE, check=True).stdout
     assert svg.endswith(b"</svg>\n")
     return svg.count(b'class="face"'), svg.count(b'class="crack"'), svg.count(b'class="bath"')
@@ -17,3 +17,11 @@ def poster(mentions):
 assert poster((at // 100, at % 20) for at in range(500_000)) == (20, 0, 165)
 assert poster((at, at) for at in range(1000)) == (1000, 986, 33)
 assert poster([(0, 0)] + [(day, 1) for day in range(0, 3_652_059, 200)]) == (2, 18_261, 18_261)
+
+# A cast of 100,000 names with a colour each, of which 10 are shown and one wins every month.
+with open("cast", "w") as cast:
+    for at in range(100_000):
+        setting = "silence 1" if at == 0 else "undyed" if at < 10 else "hidden"
+        cast.write(f"name Name {at}\nalso name {at + 100_000}\ncolour #{at:06x}\n{setting}\n")
+daily = [(at // 100, at % 10 + at % 3 // 2 * 100_000) for at in range(400_000)]
+assert poster(daily + [(0, at) for at in range(100_000)], "--cast", "cast") == (10, 0, 132)

@@ -46,11 +46,11 @@ def boxes(element, x=0, y=0, scale=1, anchor="start"):
         yield from boxes(child, x, y, scale, anchor)
 
 
-def check(names, title, months):
+def check(names, title, months, *options):
     """The names take turns to win each month."""
     turns = range(max(months, len(names)))
     log = "".join(f"{2000 + at % months // 12}-{at % months % 12 + 1:02}-01 {names[at % len(names)]}\n" for at in turns)
-    command = [os.environ["PROGRAM"], "-", f"--title={title}"]
+    command = [os.environ["PROGRAM"], "-", f"--title={title}", *options]
     poster = ElementTree.fromstring(subprocess.run(command, input=log.encode(), stdout=subprocess.PIPE, check=True).stdout)
 
     found = list(boxes(poster))
@@ -75,3 +75,10 @@ for _ in range(150):
 
     names = [words(45) for _ in range(rng.choice([1, 2, 3, 4, 11, 40]))]
     check(names, words(100), rng.choice([1, 8, 12, 17, 26, 27, 300]))
+
+# The longest remarks in the key, and the longest captions.
+for count in (2, 4, 11, 40):
+    names = [f"WEDNESDAY {at} MORNING SWIMMING CLUB" for at in range(count)]
+    with open("cast", "w") as cast:
+        cast.writelines(f"name {name}\nundyed\nsilence 3652425\n" for name in names[1:])
+    check(names, "Calls", 12, "--cast", "cast", "--silence", "3652424")

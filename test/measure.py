@@ -7,12 +7,15 @@ import re
 import subprocess
 import xml.etree.ElementTree as ElementTree
 from bisect import bisect
-from collections import Counter
+from collections import Counter, namedtuple
 from datetime import date, timedelta
 from itertools import accumulate, combinations
 
 SVG = "{http://www.w3.org/2000/svg}"
 BARE_CLOTH = "#4a4c40"
+
+# What a cast says about one name. A cast is a dict of these.
+Role = namedtuple("Role", "also silence undyed colour hidden", defaults=[(), None, False, None, False])
 
 
 def run(*arguments, log=""):
@@ -33,8 +36,21 @@ def run_on(mentions, patience, *options):
     return run("-", "--silence", str(patience), *options, log=log)
 
 
-def draw(mentions, patience):
-    return ElementTree.fromstring(run_on(mentions, patience))
+def draw(mentions, patience, *options):
+    return ElementTree.fromstring(run_on(mentions, patience, *options))
+
+
+def save_cast(cast, path):
+    """Returns the options that name it."""
+    if not cast:
+        return []
+    with open(path, "w", encoding="utf-8") as file:
+        for name, role in cast.items():
+            lines = [f"name {name}", *(f"also {other}" for other in role.also)]
+            lines += [f"{word} {getattr(role, word)}" for word in ("silence", "colour") if getattr(role, word)]
+            lines += [word for word in ("undyed", "hidden") if getattr(role, word)]
+            print(*lines, sep="\n  ", file=file)
+    return ["--cast", path]
 
 
 def lines(element):
@@ -101,7 +117,7 @@ def winner(mentions, when, order):
 
 
 def check_baths(poster, mentions, order, colors):
-    """Returns each month's dye."""
+    """Returns each month's dye. The mentions are those that can win a month."""
     dyes = {}
     for bath in groups(poster, "bath"):
         when, name = title(bath).split(": ", 1)
@@ -112,17 +128,20 @@ def check_baths(poster, mentions, order, colors):
         assert dyes[when] == colors[name], when
         assert texts(bath) in ([name], [None]) or name.startswith(texts(bath)[0].removesuffix("…")), when
     assert list(dyes) == sorted({month(day) for day, _ in mentions})
+    return dyes
 
+
+def check_tides(poster, dyes, first):
+    """Each bath marks the cloth, and only the story's first month is at the very top."""
     tides = poster.find(SVG + "g[@filter='url(#tide)']")
     assert [tide.get("fill") for tide in tides] == list(dyes.values())
-    assert tides[0].get("y") == "0"
-    return dyes
+    assert not dyes or (tides[0].get("y") == "0") == (month(first) in dyes)
 
 
 def check_calendar(poster):
     """Each bath hangs as far from each label as its month is from the one that the label names."""
     row = poster.find(f".//{SVG}g[@class='bath']/..")
-    for bath in groups(row, "bath"):
+    for bath in groups(poster, "bath"):
         when = date.fromisoformat(title(bath)[:7] + "-01")
         slot = 100 * numbers(bath.find(SVG + "g").get("transform"))[0]
         middle = numbers(bath.get("transform"))[0] + slot / 2
@@ -137,11 +156,28 @@ def check_calendar(poster):
             assert abs(distance - apart * slot) < 0.06 + 5e-5 * abs(apart), (when, label.text)
 
 
-def check_heading(poster, mentions, patience):
-    days = [day for day, _ in mentions]
-    totals = f"{counted(len(days), 'coat')} of wax · {counted(len(groups(poster, 'crack')), 'crack')}"
-    assert f"{date_range(min(days), max(days))} · {totals}" in texts(poster)
+def check_heading(poster, mentions, patience, first, last):
+    totals = f"{counted(len(mentions), 'coat')} of wax · {counted(len(groups(poster, 'crack')), 'crack')}"
+    assert f"{date_range(first, last)} · {totals}" in texts(poster)
     assert any(f"a silence of {counted(patience, 'day')} or more" in text for text in texts(poster) if text)
+
+
+def check_remarks(poster, key, roles, patience):
+    """The key has each departure from the captions' rules, and the captions allow for them."""
+    for name, role in roles.items():
+        remarks = ["undyed"] * role.undyed
+        remarks += [f"cracks at {counted(role.silence, 'day')} of silence"] * (role.silence != patience)
+        assert texts(key[name])[2:] == ([" · ".join(remarks)] if remarks else []), name
+    wording = " ".join(filter(None, texts(poster)))
+    assert ("busiest name that isn’t undyed" in wording) == any(role.undyed for role in roles.values())
+    assert ("unless a name has its own" in wording) == any(role.silence != patience for role in roles.values())
+
+
+def check_colors(colors, cast):
+    owners = {role.colour.lower(): name for name, role in cast.items() if role.colour}
+    assert len(set(colors.values())) == len(colors)
+    assert all(owners.get(color, name) == name for name, color in colors.items())
+    assert all(colors.get(name, color) == color for color, name in owners.items())
 
 
 def stains(silent_days, patience, dyes):
@@ -206,7 +242,8 @@ def check_stain_ends(ends, last_day, patience):
     """A stain ends where its crack had got to. So a second poster, on the same scale, has a face
     whose whole crack took that many days, and the two have to be equally long."""
     counts = {0} | {days for days, _ in ends}
-    rulers = draw([(last_day - timedelta(days), f"ruler {days}") for days in counts], patience)
+    brittle = save_cast({f"ruler {days}": Role(silence=1) for days in counts if 0 < days < patience}, "rulers")
+    rulers = draw([(last_day - timedelta(days), f"ruler {days}") for days in counts], patience, *brittle)
     lengths = {title(face): sum(map(length, groups(face, "crack"))) for face in groups(rulers, "face")}
     for days, measured in ends:
         # A day adds at least 1e-4 on any scale, and points are rounded to 1e-6.
@@ -238,45 +275,66 @@ def tell_crack(crack, days, sealed, patience, dyes, colors):
         yield f"    stain {when} {names[stretch.get('stroke')]}"
 
 
-def check(mentions, patience):
-    poster = draw(mentions, patience)
+def apply_cast(log, patience, cast, only):
+    """Returns the mentions that show, in the cast's spellings, and the role of each name in them."""
+    spellings = {other.lower(): name for name, role in cast.items() for other in (name, *role.also)}
+    mentions, roles = [], {}
+    for day, written in log:
+        name = spellings.get(written.lower(), written)
+        role = cast.get(name, Role(hidden=only))
+        if not role.hidden:
+            mentions.append((day, name))
+            roles[name] = role._replace(silence=role.silence or patience)
+    return mentions, roles
+
+
+def check(log, patience, cast={}, only=False):
+    options = save_cast(cast, "cast") + ["--only"] * only
+    mentions, roles = apply_cast(log, patience, cast, only)
+    start, end = min(log)[0], max(log)[0]
+    poster = draw(log, patience, *options)
     faces = {title(face): face for face in groups(poster, "face")}
     key = {entry.find(SVG + "text").text: entry for entry in groups(poster, "entry")}
     order = list(dict.fromkeys(name for _, name in sorted(mentions)))
     assert list(faces) == list(key) == order
     colors = {name: entry.find(SVG + "circle").get("fill") for name, entry in key.items()}
-    assert len(set(colors.values())) == len(colors)
-    dyes = check_baths(poster, mentions, order, colors)
+    check_colors(colors, cast)
+    dyes = check_baths(poster, [(day, name) for day, name in mentions if not roles[name].undyed], order, colors)
+    check_tides(poster, dyes, start)
     check_calendar(poster)
-    check_heading(poster, mentions, patience)
+    check_heading(poster, mentions, patience, start, end)
+    check_remarks(poster, key, roles, patience)
+    wording = " ".join(poster.itertext())
+    assert all(name not in wording for name in {name for _, name in log} - set(roles))
     assert len({entry.get("transform") for entry in key.values()}) == len(key)
 
-    measured, stain_ends, told, end = [], [], [], max(day for day, _ in mentions)
+    measured, stain_ends, told = [], [], []
     for name, face in faces.items():
-        gaps = silences({day for day, who in mentions if who == name}, end, patience)
+        silence = roles[name].silence
+        gaps = silences({day for day, who in mentions if who == name}, end, silence)
         coats = sum(who == name for _, who in mentions)
         mood = "asleep" if not gaps else "mended" if gaps[-1][1] else "staring"
-        told += [f"name {name}", f"  {mood}, coats {coats}, silence {patience}"]
+        told += [f"name {name}", f"  {mood}, coats {coats}, silence {silence}"]
         outline = check_wax(face, name, colors[name], coats)
         cracks = groups(face, "crack")
         assert sorted(map(title, cracks)) == sorted(dated(*gap) for gap in gaps), name
         for days, sealed in gaps:
             [layer] = groups(face, "sealed" if sealed else "open")
             [crack] = [each for each in layer if title(each) == dated(days, sealed)]
-            stain_ends += check_stains(crack, stains(days, patience, dyes))
+            stain_ends += check_stains(crack, stains(days, silence, dyes))
             check_grows_from_rim(crack, outline)
             measured.append((len(days), length(crack)))
-            told += tell_crack(crack, days, sealed, patience, dyes, colors)
+            told += tell_crack(crack, days, sealed, silence, dyes, colors)
 
         [features] = groups(face, mood)
         worst = max(reversed(gaps), key=lambda gap: len(gap[0]), default=None)
         assert key[name].findall(SVG + "text")[1].text == (dated(*worst) if worst else "never cracked")
         if worst:
-            color = iris(stains(worst[0], patience, dyes), colors[name])
+            color = iris(stains(worst[0], silence, dyes), colors[name])
             assert [part.get("fill") for part in features.iter()].count(color) == 2, name
 
     check_stain_ends(stain_ends, end, patience)
-    check_story(run_on(mentions, patience, "--print-story"), poster, told, min(mentions)[0], end)
+    check_story(run_on(log, patience, "--print-story", *options), poster, told, start, end)
 
     measured.sort()
     for (days, run_length), (more_days, longer) in zip(measured, measured[1:]):
@@ -292,6 +350,23 @@ for _ in range(80):
     span = rng.choice([1, 40, 200, 900])
     days = [date(2023, 12, 1) + timedelta(rng.randrange(span)) for _ in range(rng.randint(1, 70))]
     check([(day, rng.choice(names)) for day in days], rng.choice([1, 5, 14, 45]))
+
+# Any mixture of settings, on names that the log spells in several ways or not at all.
+for _ in range(100):
+    names = ["Ann", "Bo & <Cy>", "Zoë", "the hall", "Gran", "Abuela", "Plumber"]
+    span = rng.choice([1, 40, 200, 900])
+    log = [(date(2023, 12, 1) + timedelta(rng.randrange(span)), rng.choice(names)) for _ in range(rng.randint(1, 50))]
+    colours = ["#12867C", "#c22b2e", "#db8a0b", "#C8402a", "#000000", *[None] * 5]
+    rng.shuffle(names)
+    rng.shuffle(colours)
+    cast = {}
+    while names and (not cast or rng.random() < 0.8):
+        name = rng.choice([str, str.upper, str.lower])(names.pop())
+        also = [names.pop().upper()] if names and rng.random() < 0.3 else []
+        cast[name] = Role(also, rng.choice([None, 1, 5, 14, 60]), rng.random() < 0.4, colours.pop(), rng.random() < 0.2)
+    patience, only = rng.choice([1, 5, 14, 45]), rng.random() < 0.3
+    if apply_cast(log, patience, cast, only)[0]:  # With no faces there's no poster, as main.tests checks.
+        check(log, patience, cast, only)
 
 # Every way for three names to share a month's first and last days, most of which are ties.
 places = [(date(2024, 2, day), name) for day in (1, 29) for name in ("Ann", "Bo", "Cy")]
