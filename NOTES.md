@@ -1,7 +1,7 @@
 # Notes
 
 ## Open questions about the spec
-- **Must the poster own up to hidden names?** It's taken not to. It speaks only of the names on it, so a month's "busiest name" is the busiest of those, and only the story's dates can show that there were others.
+- **May the poster hint that names are hidden?** It's taken that it may, since a hidden name could be a month's busiest. So with `--only` or any `hidden`, a caption says "its busiest name on this poster". It doesn't say who is left out, or how many.
 - **Is a hidden name removed from the title, or from inside another name?** It's taken not to be. Hiding `Ann` leaves `--title "Calls to Ann"` and a face called "Ann's dog" as they are.
 - **Is a colour refused if it's hard to see, or close to another?** It's taken not to be. Only that exact colour is kept from other names, and a stain in `#4a4c40` looks like bare cloth.
 

@@ -28,6 +28,7 @@ pub type Batik {
   pub readonly last_day: DayNumber,
   pub readonly patience: Days,  // For each face that has none of its own.
   pub readonly full_scale: Days,
+  pub readonly may_omit_names: Bool,
 }
 
 // Whether the batik has the lineup's faces, each with its own cracks, and its baths and dates.
@@ -116,6 +117,7 @@ pub fn make(lineup: Lineup, patience: Days) -> Batik {
     last_day,
     patience,
     full_scale: cracks.full_scale(longest, patience),
+    may_omit_names: lineup.may_omit_names,
   }
 }
 

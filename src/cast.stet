@@ -31,6 +31,10 @@ fn Cast.position_of(self, name: Str) -> Size? { @spellings.get(name_key(name)) }
 
 pub fn Cast.hide_others(edit self) { @others.is_hidden = true }
 
+pub fn Cast.hides_anyone(self) -> Bool {
+  @others.is_hidden or @members.any(member => member.settings.is_hidden)
+}
+
 pub fn Cast.settings_of(self, name: Str) -> Settings {
   if @position_of(name) is some(position) { @members[position].settings } else { @others }
 }

@@ -20,6 +20,7 @@ pub type Lineup {
   pub readonly first_day: DayNumber,
   pub readonly last_day: DayNumber,
   pub readonly reserved_colors: Set<Color>,  // All of the cast's, even for names with no face.
+  pub readonly may_omit_names: Bool,
 }
   claim @characters.size > 0
   claim every character in @characters {
@@ -55,6 +56,7 @@ pub fn Lineup.new(log: Logbook, cast: Cast = Cast()) -> Lineup {
     first_day: merged.first_day(),
     last_day: merged.last_day(),
     reserved_colors: cast.used_colors,
+    may_omit_names: cast.hides_anyone(),
   }
 }
 

@@ -268,15 +268,16 @@ test "a cast applies to the keeper's log too" with scenarios {
   })
 }
 
-test "a hidden name leaves nothing on the poster, whatever else is set" with scenarios {
+test "a hidden name changes only a caption, whatever else is set" with scenarios {
   cast_text = each(
     "name Plumber\nalso Drains\nhidden",
     "name Plumber\nalso Drains\nhidden\nsilence 2\nundyed\ncolour #010203",
   )
   with_tool(() => {
     log = "{calls}2026-01-02 plumber\n2026-01-02 Drains\n"
-    expect run_with_cast("", cast_text, log) == run_command("calls")
-    expect run_with_cast("--only", "name Ann\nname Bo", log) == run_command("calls")
+    stdout = run_command("calls").stdout.replace("busiest name,", "busiest name on this poster,")
+    expect run_with_cast("", cast_text, log) == CommandResult { stdout }
+    expect run_with_cast("--only", "name Ann\nname Bo", log) == CommandResult { stdout }
   })
 }
 

@@ -51,8 +51,10 @@ fn heading(batik: Batik, title: Str) -> Html {
 }
 
 fn bath_rule(batik: Batik) -> Text {
-  unless = if batik.faces.any(face => face.is_undyed) { " that isn’t undyed" } else { "" }
-  "Each month has the colour of its busiest name{unless}, and stains every crack that lies open."
+  var winner = "its busiest name"
+  if batik.may_omit_names { winner.add(" on this poster") }
+  if batik.faces.any(face => face.is_undyed) { winner.add(" that isn’t undyed") }
+  "Each month has the colour of {winner}, and stains every crack that lies open."
 }
 
 fn crack_rule(batik: Batik) -> Text {

@@ -80,5 +80,6 @@ for _ in range(150):
 for count in (2, 4, 11, 40):
     names = [f"WEDNESDAY {at} MORNING SWIMMING CLUB" for at in range(count)]
     with open("cast", "w") as cast:
+        cast.write(f"name {names[0]}\n")
         cast.writelines(f"name {name}\nundyed\nsilence 3652425\n" for name in names[1:])
-    check(names, "Calls", 12, "--cast", "cast", "--silence", "3652424")
+    check(names, "Calls", 12, "--cast", "cast", "--only", "--silence", "3652424")

@@ -162,14 +162,15 @@ def check_heading(poster, mentions, patience, first, last):
     assert any(f"a silence of {counted(patience, 'day')} or more" in text for text in texts(poster) if text)
 
 
-def check_remarks(poster, key, roles, patience):
+def check_remarks(poster, key, roles, patience, is_hiding):
     """The key has each departure from the captions' rules, and the captions allow for them."""
     for name, role in roles.items():
         remarks = ["undyed"] * role.undyed
         remarks += [f"cracks at {counted(role.silence, 'day')} of silence"] * (role.silence != patience)
         assert texts(key[name])[2:] == ([" · ".join(remarks)] if remarks else []), name
     wording = " ".join(filter(None, texts(poster)))
-    assert ("busiest name that isn’t undyed" in wording) == any(role.undyed for role in roles.values())
+    assert ("busiest name on this poster" in wording) == is_hiding
+    assert (" that isn’t undyed" in wording) == any(role.undyed for role in roles.values())
     assert ("unless a name has its own" in wording) == any(role.silence != patience for role in roles.values())
 
 
@@ -303,7 +304,7 @@ def check(log, patience, cast={}, only=False):
     check_tides(poster, dyes, start)
     check_calendar(poster)
     check_heading(poster, mentions, patience, start, end)
-    check_remarks(poster, key, roles, patience)
+    check_remarks(poster, key, roles, patience, only or any(role.hidden for role in cast.values()))
     wording = " ".join(poster.itertext())
     assert all(name not in wording for name in {name for _, name in log} - set(roles))
     assert len({entry.get("transform") for entry in key.values()}) == len(key)
