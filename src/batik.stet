@@ -7,7 +7,7 @@ import ./baths { Bath, Baths }
 import ./cracks { Crack, Days }
 import ./dyes
 import ./lineup { Lineup }
-import ./logbook { MentionDays }
+import ./logbook { Logbook, MentionDays }
 import ./stains { Stretch }
 
 pub data Face {
@@ -150,6 +150,42 @@ pub proof fn later_mentions_keep_stains(
     any again in after.baths { is_same_bath(bath, again, before.last_day) }
   } by {
     bath_stays(bath, before, earlier, after, later)
+  }
+}
+
+// Take one log under two casts. A face whose own mentions and silence are the same under both has
+// its cracks on the same dates, whatever is set for other names.
+pub proof fn others_settings_leave_cracks(
+  log: Logbook,
+  one: Lineup,
+  before: Batik,
+  id: Size,
+  other: Lineup,
+  after: Batik,
+  other_id: Size,
+) {
+  // Lineup.new claims this, whatever the cast.
+  require log.runs_between(one.first_day, one.last_day)
+  require log.runs_between(other.first_day, other.last_day)
+  require before.shows(one), after.shows(other), id < before.faces.size, other_id < after.faces.size
+  require one.characters[id].days == other.characters[other_id].days
+  require before.faces[id].patience == after.faces[other_id].patience
+
+  claim every crack in before.faces[id].cracks {
+    any same in after.faces[other_id].cracks {
+      same.first == crack.first and same.opened == crack.opened and same.last == crack.last
+    }
+  }
+
+  prove one.last_day == other.last_day
+
+  face = before.faces[id]
+  days = one.characters[id].days
+  again = after.faces[other_id].cracks
+  prove every crack in face.cracks {
+    any same in again { has_grown(crack, same) }
+  } by {
+    crack_stays(crack, face.cracks, days, one.last_day, again, days, one.last_day, face.patience)
   }
 }
 

@@ -7,7 +7,7 @@ import colors { Color }
 import unicode { name_key }
 import ./cracks { Days }
 import ./lines
-import ./logbook { Logbook, Mention }
+import ./logbook { Logbook, Mention, Subject }
 
 pub data Settings {
   patience: Days? = none,
@@ -46,15 +46,47 @@ pub fn Cast.spelling_of(self, name: Str) -> Text {
 
 // Returns the log as it would be if it had always used the cast's spellings.
 pub fn Cast.respell(self, log: Logbook) -> Logbook {
-  if log.subjects.all(subject => @spelling_of(subject.name) == subject.name) { return log }
-
-  var mentions = List<Mention>()
-  for subject in log.subjects {
-    name = @spelling_of(subject.name)
-    for day in subject.days { mentions.push(Mention { day, name }) }
+  // The harm: a day that's lost, or given to the wrong name, could invent or hide a silence.
+  claim every subject in log.subjects {
+    every day in subject.days {
+      any merged in result.subjects { @is_spelled_as(subject, merged) and merged.days.has(day) }
+    }
   }
 
-  logbook.gather(mentions) catch _ { panic("a logbook has a mention") }
+  claim every merged in result.subjects {
+    every day in merged.days {
+      any subject in log.subjects { @is_spelled_as(subject, merged) and subject.days.has(day) }
+    }
+  }
+
+  if log.subjects.all(subject => @spelling_of(subject.name) == subject.name) { return log }
+
+  mentions = log.subjects.flat_map(subject => {
+    name = @spelling_of(subject.name)
+    subject.days.map(day => Mention { day, name })
+  })
+
+  spec renamed = mentions
+  gathered = logbook.gather(mentions) catch _ { panic("a logbook has a mention") }
+  prove every mention in renamed {
+    any subject in log.subjects {
+      mention.name == @spelling_of(subject.name) and subject.days.has(mention.day)
+    }
+  }
+
+  prove every merged in gathered.subjects {
+    every day in merged.days {
+      any mention in renamed {
+        name_key(mention.name) == name_key(merged.name) and mention.day == day
+      }
+    }
+  }
+
+  gathered
+}
+
+spec fn Cast.is_spelled_as(self, subject: Subject, merged: Subject) -> Bool {
+  name_key(@spelling_of(subject.name)) == name_key(merged.name)
 }
 
 // Returns the names that the log doesn't mention under any of their spellings.
