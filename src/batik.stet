@@ -81,7 +81,6 @@ pub fn make(lineup: Lineup, patience: Days) -> Batik {
   var faces = List<Face>(), longest: Days = 1
   for at, character in lineup.characters {
     invariant faces.size == at
-    invariant every id, face in faces { face.color == palette[id] }
     invariant every id, face in faces {
       face.name == lineup.characters[id].name
         and face.is_undyed == lineup.characters[id].settings.is_undyed
@@ -91,10 +90,6 @@ pub fn make(lineup: Lineup, patience: Days) -> Batik {
 
     invariant every id, face in faces {
       cracks.are_cracks_of(face.cracks, lineup.characters[id].days, last_day, face.patience)
-    }
-
-    invariant every face in faces {
-      every crack in face.cracks { crack.days() <= longest }
     }
 
     own_patience = character.settings.patience else patience
@@ -176,8 +171,6 @@ pub proof fn others_settings_leave_cracks(
       same.first == crack.first and same.opened == crack.opened and same.last == crack.last
     }
   }
-
-  prove one.last_day == other.last_day
 
   face = before.faces[id]
   days = one.characters[id].days

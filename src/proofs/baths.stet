@@ -39,7 +39,10 @@ proof fn leaders_win_their_months(
 
   runs_are_whole_months(entries)
   prove every i, bath in baths { has_winning_dye(bath, characters) } by {
+    // A run is all of one month's entries.
     prove runs[i] == entries.filter(entry => month_of(entry.0) == month_of(runs[i][0].0))
+
+    // Those are just the entries that its bath spans.
     prove every entry in entries {
       bath.spans(entry.0) == (month_of(entry.0) == month_of(runs[i][0].0))
     }
