@@ -12,7 +12,7 @@ Turns a dated log into an SVG batik poster. Each name is a face of wax, and each
 
 Open the poster in a browser, or anything else that draws SVG filters. In a browser, point at a crack to see its dates. `--help` lists the options. To pipe a log in, name it as `-`.
 
-`--out` (`-o`) replaces a file only if that's empty or begins with `<svg`, so a slip can't destroy your log. It leaves alone any other file, or one that it can't read, even through a link. That goes for `--print-log` too, so remove an old printed log before you save another in its place.
+`--out` (`-o`) replaces a file only if that's empty or begins with `<svg`, so a slip can't destroy your log. It leaves alone any other file, or one that it can't read, even through a link. That goes for `--print-log` and `--print-story` too, so remove an old printed log or story before you save another in its place.
 
 A log has one mention on each line, in any order: a date such as `2026-03-04`, then a space, tab, comma or semicolon, and then the name. A time after the date is ignored, as are blank lines, lines that begin with `#` and a heading such as `date,name`. So a CSV file works, even with more columns after the name.
 
@@ -40,7 +40,45 @@ These can still make a second face, without warning:
 - A time in another form is read as a name, or part of one, as in `9.30 Ann` and `09:30 CEST Ann`. In a column of its own, as in `2026-03-01,9.30,Ann`, it's the whole name.
 - Turkish capitals aren't matched with their small letters, so `IŞIK` isn't `Işık`.
 
-It exits with 1 for a bad line or an empty log, with 2 for a bad option, a log that can't be read or a file that it won't overwrite, and with 3 if the poster can't be written.
+It exits with 1 for a bad line in the log, an empty log or no faces, with 2 for a bad option, a bad cast, a log or cast that can't be read or a file that it won't overwrite, and with 3 if the poster can't be written.
+
+## Saying who's who
+`--cast FILE` gives names their own settings, in your log or the keeper's:
+
+    name Gran
+      also Grandma
+      silence 35
+    name Sam
+      undyed
+    name New job
+      colour #c8402a
+    name Plumber
+      hidden
+
+A line is a lower-case word and then any value, which is the rest of the line, with no quoting. Indents, blank lines and lines that begin with `#` are ignored. Line ends, invisible characters and which spellings match are as in a log. Settings belong to the `name` above them, whose spelling the face takes.
+
+| Setting | What it does |
+|-|-|
+| `also NAME` | Gives that name's mentions to this one, as if the log had always used this spelling. Only this setting may be repeated. |
+| `silence DAYS` | Replaces `--silence` for this face. The key gives it if it differs. |
+| `undyed` | Keeps the face and its cracks, but the name never wins a month. The key marks it. |
+| `colour #rrggbb` | Gives the name this colour. No other name gets it, though one may get a colour that's close. |
+| `hidden` | Leaves the name off the poster, whatever else is set. Its mentions still count for the first and last dates. |
+
+`--only` hides every name outside the cast too. A `name` that's never mentioned gets a warning, and no face. A mistake, such as a spelling or a colour that's used twice, refuses the cast by its line's number. `--print-log` checks the cast, but doesn't apply it.
+
+`--print-story` writes the poster's facts in its place, with or without a cast. It can't be used with `--print-log`.
+
+    story 2026-01-05 to 2026-02-20
+    name Priya
+      staring, coats 2, silence 14
+      crack 2026-01-11 to 2026-02-20, days 41, open
+        stain 2026-01 Priya
+        stain 2026-02 New job
+    name New job
+      asleep, coats 2, silence 14
+    bath 2026-01 Priya
+    bath 2026-02 New job
 
 ## Reading the poster
 - A **sleeping** face never cracked. A **heavy-lidded** one cracked and was mended. A **staring** one still lies open.
@@ -51,23 +89,28 @@ It exits with 1 for a bad line or an empty log, with 2 for a bad option, a log t
 ## How sure it is
 **Proved,** from the mentions that were read to the cracks, baths and stains that the drawing is given:
 - Gathering mentions under their names loses none and invents none, and no name gets two faces. A face has a coat for each mention.
-- Each crack on a face is one whole long silence of that name, with no mention inside it. No long silence is missed or cracked twice.
+- Respelling by the cast gives each day of a mention to its name's face, and to no other. That it keeps the number of mentions on a day, and so the coats, is only tested.
+- Just the names that aren't hidden get faces. The first and last dates are the whole log's, whatever the cast says.
+- Each crack on a face is one whole long silence of that name, by its own `silence` if it has one, with no mention inside it. No long silence is missed or cracked twice.
+- A face with the same mentions and silence has its cracks on the same dates, whatever is set for other names.
 - A face is asleep exactly when it has no crack, and staring exactly when it has an open one.
 - On one scale, a longer gap is given a longer crack, measured along its trunk, though the difference may be too small to see. No crack is too long for its poster's scale.
-- Each calendar month with a mention has one bath, and no other month has any. Its dye is the name that was mentioned most in it. A tie goes to the one mentioned latest, and then to the later face.
+- Each calendar month with a mention of a name that's neither undyed nor hidden has one bath, and no other month has any. Its dye is the one of those names that was mentioned most in it. A tie goes to the one mentioned latest, and then to the later face.
 - A crack has a stain from each bath during which it lay open, and from no other. Each stain ends at the last day that the crack lay open in that bath, and none hides another. Only a tip that ends in clear water is left bare.
-- If mentions are added after a log's last date, and the faces' order and `--silence` stay the same, every crack and stain is still there. A finished month's stain has the same name's dye, and ends on the same day. One from the log's last month may spread, or pass to another name. A mention on or before the last date isn't covered, and can remove a stain (see NOTES.md).
+- If mentions are added after a log's last date, and the faces' order, their settings and `--silence` stay the same, every crack and stain is still there. A finished month's stain has the same name's dye, and ends on the same day. One from the log's last month may spread, or pass to another name. A mention on or before the last date isn't covered, and can remove a stain (see NOTES.md).
 - The fracture chosen for the key is the face's longest, and the latest of equals.
+- A face that's given a colour has it, and a face that's given none has none of the cast's.
 
 It's also proved that the program writes to no file but through `--out`, and only after its check of that path has passed. The check itself is only tested, and can't see a file that another program puts there during the save.
 
-The proofs rely on Stet's library for the calendar and for which spellings are one name. They don't say that the program never panics.
+The proofs rely on Stet's library for the calendar and for which spellings are one name, and take the cast's settings and spellings as they were read and looked up. They don't say that the program never panics.
 
 **Only tested:**
 - Reading the log's text and printing it back. Combinations of the time forms are tried in each layout of a line, as are line endings and ways of quoting cells. Generated notes are tried in the cells after a name, and each invisible character at every place in a log. Awkward names are printed and read back.
-- The order of the faces, and that later mentions keep it. Which colour each name gets, and the colour of an open eye.
+- Reading the cast, refusing a spelling or colour that's used twice, finding each name's spelling and settings, `--only` and the warnings.
+- The order of the faces, and that later mentions keep it. Which of the other colours each name gets, and the colour of an open eye.
 - The options, the exit codes, saving, and which files `--out` may replace.
-- All of the drawing. test/measure.py reads finished posters and compares them with a day-by-day model. It checks that longer gaps are drawn longer, where each stain ends along its crack, and that cracks lie on their own faces and above the wax. It also checks who won each month, the calendar, the heading and the key. test/lettering.py checks that titles and names have room, in Liberation Serif alone.
+- All of the drawing. test/measure.py reads finished posters and compares them with a day-by-day model, with no cast and with generated ones. It checks that longer gaps are drawn longer, where each stain ends along its crack, and that cracks lie on their own faces and above the wax. It also checks who won each month, the calendar, the heading, the captions and the key, that no hidden name is written, and that the printed story agrees with the poster. test/lettering.py checks that titles and names have room, in Liberation Serif alone.
 
 How the poster looks was judged by eye, in Chromium alone.
 

@@ -1,4 +1,4 @@
-// silence [LOG] [-o POSTER]
+// silence [LOG] [--cast FILE] [-o POSTER]
 //
 // Reads the log, or invents one, and writes the poster. Only this module touches files.
 import cli
