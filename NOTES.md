@@ -1,18 +1,17 @@
 # Notes
 
 ## Open questions about the spec
-- **May the poster hint that names are hidden?** It's taken that it may, since a hidden name could be a month's busiest. So with `--only` or any `hidden`, a caption says "its busiest name on this poster". It doesn't say who is left out, or how many.
-- **Is a hidden name removed from the title, or from inside another name?** It's taken not to be. Hiding `Ann` leaves `--title "Calls to Ann"` and a face called "Ann's dog" as they are.
-- **Is a colour refused if it's hard to see, or close to another?** It's taken not to be. Only that exact colour is kept from other names, and a stain in `#4a4c40` looks like bare cloth.
+- **Is a silence that runs in from an earlier year one of "other years' cracks"?** It's taken not to be, since rules 2 and 7 would then fail: a friend last called in November and next in June would sleep through `--year`. So it cracks the face if any day of it is in the story, with its true dates and its whole length. Only the story's own baths stain it, and the first of them dyes all that opened before.
+- **Should the colours after the twelve built-in ones be passed over too, when they're close to the cast's?** It's taken that they shouldn't, since the ticket names just the twelve. So once those have run out, a name can get a colour that's close to one in the cast, though never the same.
 
 ## Rules that must always hold
 1. Every crack stands for a real gap: I never mentioned that name, under any of its spellings, on any day of it.
-2. Every silence that's long for a face cracks it, and a well-tended face stays blank and asleep.
+2. Every silence that's long for a face cracks it, and a well-tended face stays blank and asleep. With `--year`, that's every one that has a day in the story, counted up to the story's last day.
 3. A longer gap always runs farther than a shorter one, measured along the crack, on any face of the poster, whatever their silences.
 4. A month's bath has the colour of the name that I mentioned most in that month, of those that are neither undyed nor hidden.
 5. A bath's dye enters the cracks that lay open during it, and no others.
-6. Coming back to a name after the log's last date seals its crack, and never removes a stain.
-7. The key gives the true dates of each face's longest silence.
+6. Coming back to a name after the log's last date seals its crack, unless that's after the `--year`, and never removes a stain.
+7. The key gives the true dates of each face's longest silence, of those that have a day in the story.
 8. A printed log reads back as the same mentions.
 9. A time in one of README.md's forms never changes a mention's day or whose it is. Only an unquoted name that begins like part of a time can be misread.
 10. `--out` never replaces a file that holds anything but an SVG picture, which it knows by the opening `<svg`.
@@ -20,17 +19,25 @@
 12. One name's settings never change the dates of another face's cracks.
 13. The printed story and the poster always agree.
 14. A hidden name has no face, month or coats, and appears nowhere in the SVG. Its mentions still count for the story's first and last dates.
-15. No other name gets a colour that the cast gives to one.
+15. No other name gets a colour that the cast gives to one, or a built-in colour that's close to it.
 16. The poster's wording is true under any cast. Its key gives each silence that differs from `--silence`, and marks the undyed names.
 17. Without a cast, nothing about casts shows on the poster or changes it.
+18. A month is won by the same name, with `--year` or without it.
+19. A log that lies within one year gives the same poster, with that `--year` or without it.
 
 ## Other rules
 - A long silence is 14 days without a mention, and `--silence` changes that for every name that has no `silence` in the cast.
-- The story ends on the log's last date, and not today. A far-off date isn't refused, so one mistyped year makes every other face stare.
+- The story ends on the log's last date, or with the `--year` if that's sooner, and not today. A far-off date isn't refused, so one mistyped year makes every other face stare.
+- With `--year`, a face keeps the place and spelling that the whole log gives it. Its colour and the poster's scale go by that year's baths and cracks, so they can differ from year to year.
+- A silence that's still short on 31 December doesn't crack that year's face, however long it lasts. A name with no mention in a year has no face there, even if its crack lay open throughout.
+- `--year` doesn't move the keeper's log, whose year is the seed's. Any other year has no faces.
 - A mention on or before the log's last date corrects the record, and can remove a stain or a crack.
-- A name needn't keep its colour as the log grows. Of the names that the cast gives no colour, those that dominated most months get the clearest. A cast's colour is kept from them even if its own name has no face.
+- A name needn't keep its colour as the log grows. Of the names that the cast gives no colour, those that dominated most months get the clearest. A cast's colour is kept from them, with the built-in ones that are close to it, even if its own name has no face.
+- A cast's colour is never refused for being hard to see, or close to another. A stain in `#4a4c40` looks like bare cloth.
+- With `--only` or any `hidden`, a caption says "its busiest name on this poster". It doesn't say who is left out, or how many.
+- Hiding `Ann` leaves `--title "Calls to Ann"` and a face called "Ann's dog" as they are.
 - A second bath dyes only the stretch of a crack that has opened since, so colours sit side by side and never mix or hide each other.
-- A silence is the days strictly between two mentions, or from the day after the last mention to the log's last date. The time before a name's first mention isn't one.
+- A silence is the days strictly between two mentions, or from the day after the last mention to the story's last day. The time before a name's first mention isn't one.
 - A crack opens on its 14th silent day, or the day that its face's `silence` or else `--silence` gives, and lies open through its last. A bath that ended before it opened leaves no stain.
 - A tie for a month goes to the name that was mentioned latest in it. On the same day, it goes to the face that comes later on the poster.
 - The log's last month is judged by its mentions so far. Adding more in that month can change its colour, and so its stains' colour.
