@@ -62,8 +62,10 @@ A line is a lower-case word and then any value, which is the rest of the line, w
 | `also NAME` | Gives that name's mentions to this one, as if the log had always used this spelling. Only this setting may be repeated. |
 | `silence DAYS` | Replaces `--silence` for this face. The key gives it if it differs. |
 | `undyed` | Keeps the face and its cracks, but the name never wins a month. The key marks it. |
-| `colour #rrggbb` | Gives the name this colour. No other name gets it, though one may get a colour that's close. |
+| `colour #rrggbb` | Gives the name this colour. No other name gets it, or a built-in colour that's close to it. |
 | `hidden` | Leaves the name off the poster, whatever else is set. Its mentions still count for the first and last dates. |
+
+Two colours are close if the straight distance between them in Oklab, where black to white is 1, is less than 0.08. So `#c8402a` rules out the built-in red `#c22b2e`, which is 0.04 away. A cast's own colours may be as close as you like. When the twelve built-in colours have run out, more are mixed, and those may be close to the cast's.
 
 `--only` hides every name outside the cast too. A `name` that's never mentioned gets a warning, and no face. A mistake, such as a spelling or a colour that's used twice, refuses the cast by its line's number. `--print-log` checks the cast, but doesn't apply it.
 

@@ -59,12 +59,13 @@ pub fn make(lineup: Lineup, patience: Days) -> Batik {
     }
   }
 
-  // Nor does a face take a colour that the cast keeps for another name.
+  // Nor does a face take a colour that the cast keeps for another name, or a vat that's like it.
   claim every id, face in result.faces {
     if lineup.characters[id].settings.color is some(own) {
       face.color == own
     } else {
       not lineup.reserved_colors.has(face.color)
+        and dyes.is_free(face.color, lineup.reserved_colors)
     }
   }
 

@@ -20,12 +20,29 @@ const vats: [Color; 12] = [
 
 const golden_angle = 2.399963229728653
 
+// This is just under the distance between the two nearest vats, verdigris and iron.
+const close_distance = 0.08
+
+// Oklab's distances follow the eye, which those between red, green and blue values don't.
+fn are_close(one: Color, other: Color) -> Bool {
+  (lightness, a, b) = one.to_oklab()
+  (other_lightness, other_a, other_b) = other.to_oklab()
+  squared = (lightness - other_lightness).powi(2) + (a - other_a).powi(2) + (b - other_b).powi(2)
+  squared.sqrt() < close_distance
+}
+
+// Whether a name that chose no colour may be given this one.
+pub spec fn is_free(color: Color, reserved: Set<Color>) -> Bool {
+  not reserved.has(color)
+    and not (vats.has(color) and any taken in reserved { are_close(color, taken) })
+}
+
 // Returns a colour for each face, which is its `chosen` one if it has that. Of the other faces,
-// those who dominated most months get the most distinct colours that aren't `reserved`.
+// those who dominated most months get the most distinct colours that `reserved` leaves free.
 pub fn assign(chosen: [Color?], reserved: Set<Color>, baths: [Bath]) -> List<Color> {
   claim result.size == chosen.size
   claim every id, color in result {
-    if chosen[id] is some(own) { color == own } else { not reserved.has(color) }
+    if chosen[id] is some(own) { color == own } else { is_free(color, reserved) }
   }
 
   var months = List.filled(chosen.size, 0)
@@ -42,12 +59,13 @@ pub fn assign(chosen: [Color?], reserved: Set<Color>, baths: [Bath]) -> List<Col
 }
 
 fn clearest(count: Size, reserved: Set<Color>) -> List<Color> {
-  claim every color in result { not reserved.has(color) }
+  claim every color in result { is_free(color, reserved) }
 
   var found = List<Color>(), rank = 0
   while found.size < count {
     color = vats.get(rank) else mixed(rank)
-    if not reserved.has(color) { found.push(color) }
+    is_lookalike = vats.has(color) and reserved.any(taken => are_close(color, taken))
+    if not reserved.has(color) and not is_lookalike { found.push(color) }
     rank += 1
   }
 
@@ -70,6 +88,7 @@ test "the name that dominated most gets the first vat" {
 }
 
 expect Set.of(assign(List.filled(500, none), Set(), [])).size == 500
+expect Set.of(assign(List.filled(500, none), Set.of(vats), [])).size == 500
 
 test "a chosen colour uses up no vat, and a reserved one goes to nobody else" {
   black = colors.rgb(0, 0, 0)
@@ -77,4 +96,20 @@ test "a chosen colour uses up no vat, and a reserved one goes to nobody else" {
   expect assign([none, vats[0], none], Set.of([vats[0], vats[2]]), [])
     == [vats[1], vats[0], vats[3]]
   expect assign([none], Set.of(vats[..] + [mixed(12)]), []) == [mixed(13)]
+}
+
+test "a vat that's close to a reserved colour is passed over, and the others keep their order" {
+  brick = colors.rgb(0xc8, 0x40, 0x2a)
+  expect assign(List.filled(12, none), Set.of([brick]), []) == vats[..1] + vats[2..] + [mixed(12)]
+}
+
+test "close is less than 0.08 apart, in any direction" {
+  grey = colors.oklab(0.6, 0, 0)
+  (lightness, a, b) = each((1.0, 0.0, 0.0), (0.0, -1.0, 0.0), (0.0, 0.0, 1.0), (-0.6, 0.48, -0.64))
+  step = each(0.0, 0.075, 0.085)
+  expect are_close(grey, colors.oklab(0.6 + step * lightness, step * a, step * b)) == (step < 0.08)
+}
+
+test "no vat is close to another" {
+  for at, vat in vats { expect vats[..at].all(other => not are_close(vat, other)) }
 }

@@ -480,3 +480,18 @@ test "a name has the colour that the cast gives it, and no other name does" with
     }
   })
 }
+
+test "Mum gets no red that's like the cast's, unless the cast gives it to her" with scenarios {
+  with_tool(() => {
+    madder = "#c22b2e"
+    log = "2026-01-01 Ann\n2026-02-01 Mum\n2026-03-01 New job\n"
+    expect run_command("-", input: log).stdout.contains(madder)
+    for setting in ["", "hidden"] {
+      svg = run_with_cast("", "name New job\ncolour #c8402a\n{setting}", log).stdout
+      expect svg.contains("Mum") and not svg.contains(madder)
+    }
+
+    both = run_with_cast("", "name New job\ncolour #c8402a\nname Mum\ncolour {madder}", log)
+    expect both.stdout.contains("#c8402a") and both.stdout.contains(madder) and both.stderr == ""
+  })
+}
