@@ -1,4 +1,4 @@
-// Puts a whole log through the wax and the dye. What comes out is all that the poster has to show.
+// Puts a lineup through the wax and the dye. What comes out is all that the poster has to show.
 part proofs/batik
 
 import colors { Color }
@@ -7,7 +7,7 @@ import ./baths { Bath, Baths }
 import ./cracks { Crack, Days }
 import ./dyes
 import ./lineup { Lineup }
-import ./logbook { Logbook, MentionDays }
+import ./logbook { MentionDays }
 import ./stains { Stretch }
 
 pub data Face {
@@ -43,18 +43,21 @@ pub spec fn Batik.shows(self, lineup: Lineup) -> Bool {
         and face.is_undyed == character.settings.is_undyed
         and face.coats == character.days.size
         and face.patience == (character.settings.patience else @patience)
-        and cracks.are_cracks_of(face.cracks, character.days, @last_day, face.patience)
+        and cracks.are_cracks_of(
+          face.cracks, character.history, @first_day, @last_day, face.patience,
+        )
     }
 }
 
 pub fn make(lineup: Lineup, patience: Days) -> Batik {
   claim result.shows(lineup) and result.patience == patience
 
-  // The harm: no crack is dated outside the log, or is too long for the poster's scale.
-  claim every face in result.faces {
+  // The harm: no crack is dated before its name's first mention, ends outside the story, or is too
+  // long for the poster's scale.
+  claim every id, face in result.faces {
     every crack in face.cracks {
-      result.first_day < crack.first
-        and crack.last <= result.last_day
+      lineup.characters[id].history[0] < crack.first
+        and result.first_day <= crack.last <= result.last_day
         and crack.days() <= result.full_scale
     }
   }
@@ -77,6 +80,7 @@ pub fn make(lineup: Lineup, patience: Days) -> Batik {
   months = baths.prepare(lineup)
   chosen = lineup.characters.map(character => character.settings.color)
   palette = dyes.assign(chosen, lineup.reserved_colors, months)
+  first_day = lineup.first_day
   last_day = lineup.last_day
 
   var faces = List<Face>(), longest: Days = 1
@@ -90,11 +94,12 @@ pub fn make(lineup: Lineup, patience: Days) -> Batik {
     }
 
     invariant every id, face in faces {
-      cracks.are_cracks_of(face.cracks, lineup.characters[id].days, last_day, face.patience)
+      history = lineup.characters[id].history
+      cracks.are_cracks_of(face.cracks, history, first_day, last_day, face.patience)
     }
 
     own_patience = character.settings.patience else patience
-    found = cracks.find(character.days, last_day, own_patience)
+    found = cracks.find(character.history, first_day, last_day, own_patience)
     for crack in found { longest = max(longest, crack.days()) }
     faces.push(Face {
       name: character.name,
@@ -109,7 +114,7 @@ pub fn make(lineup: Lineup, patience: Days) -> Batik {
   Batik {
     faces,
     baths: months,
-    first_day: lineup.first_day,
+    first_day,
     last_day,
     patience,
     full_scale: cracks.full_scale(longest, patience),
@@ -152,7 +157,6 @@ pub proof fn later_mentions_keep_stains(
 // Take one log under two casts. A face whose own mentions and silence are the same under both has
 // its cracks on the same dates, whatever is set for other names.
 pub proof fn others_settings_leave_cracks(
-  log: Logbook,
   one: Lineup,
   before: Batik,
   id: Size,
@@ -160,11 +164,10 @@ pub proof fn others_settings_leave_cracks(
   after: Batik,
   other_id: Size,
 ) {
-  // Lineup.new claims this, whatever the cast.
-  require log.runs_between(one.first_day, one.last_day)
-  require log.runs_between(other.first_day, other.last_day)
+  // By the claims of Lineup.new and Lineup.in_year, the cast has no say in these.
+  require one.first_day == other.first_day, one.last_day == other.last_day
   require before.shows(one), after.shows(other), id < before.faces.size, other_id < after.faces.size
-  require one.characters[id].days == other.characters[other_id].days
+  require one.characters[id].history == other.characters[other_id].history
   require before.faces[id].patience == after.faces[other_id].patience
 
   claim every crack in before.faces[id].cracks {
@@ -174,12 +177,15 @@ pub proof fn others_settings_leave_cracks(
   }
 
   face = before.faces[id]
-  days = one.characters[id].days
+  days = one.characters[id].history
   again = after.faces[other_id].cracks
   prove every crack in face.cracks {
     any same in again { has_grown(crack, same) }
   } by {
-    crack_stays(crack, face.cracks, days, one.last_day, again, days, one.last_day, face.patience)
+    crack_stays(
+      crack, face.cracks, days, one.last_day, again, days, one.last_day, one.first_day,
+      face.patience,
+    )
   }
 }
 

@@ -1,6 +1,7 @@
 import time { Date }
 import ./cast
 import ./logbook { Mention }
+import ./years { Year }
 
 fn stains_of(batik: Batik, name: Str) -> List<Text> {
   face = batik.faces.first_where(other => other.name == name) else panic("no such name")
@@ -167,4 +168,56 @@ test "one name's settings never change another face's cracks" (
 
 fn cracks_on_ann(lineup: Lineup) -> List<Crack> {
   make(lineup, 14).faces.filter(face => face.name == "ann")[0].cracks
+}
+
+fn batik_of_year(number: time.Year, source: Str) -> Batik {
+  make(Lineup(logbook.parse(source)).in_year(Year { number }), 14)
+}
+
+fn cracks_in_year(number: time.Year, source: Str) -> List<Text> {
+  batik_of_year(number, source).faces[0].cracks.map(crack => {
+    state = if crack.is_sealed { "sealed" } else { "open" }
+    "{Date.from_day_number(crack.first)} to {Date.from_day_number(crack.last)}, {state}"
+  })
+}
+
+test "a silence across New Year is open in one year, and sealed and whole in the next" {
+  source = "2026-09-01 Ann\n2026-11-01 Ann\n2026-12-05 Bo\n2027-01-09 Cy\n2027-02-10 Ann\n"
+  expect cracks_in_year(2026, source)
+    == ["2026-09-02 to 2026-10-31, sealed", "2026-11-02 to 2026-12-31, open"]
+  expect cracks_in_year(2027, source) == ["2026-11-02 to 2027-02-09, sealed"]
+  expect stains_of(batik_of_year(2027, source), "Ann") == ["2027-01 Cy", "2027-02 Ann"]
+}
+
+test "a silence belongs to a year only if it has a day in it, and had become long by its end" {
+  expect cracks_in_year(2026, "2026-12-01 Ann\n2027-01-01 Ann")
+    == ["2026-12-02 to 2026-12-31, open"]
+  expect cracks_in_year(2027, "2026-12-01 Ann\n2027-01-01 Ann") == []
+  expect cracks_in_year(2026, "2026-12-18 Ann\n2027-01-02 Ann") == []
+  expect cracks_in_year(2027, "2026-12-18 Ann\n2027-01-02 Ann")
+    == ["2026-12-19 to 2027-01-01, sealed"]
+}
+
+test "other years' cracks don't set a poster's scale" {
+  expect batik_of_year(2027, "2020-01-01 Ann\n2026-12-31 Ann\n2027-01-01 Ann").full_scale == 12 * 14
+}
+
+type NearNewYear = Int where -3 <= it <= 3  // Few days, so that months are often tied.
+
+fn winners(batik: Batik) -> List<(Int, Text)> {
+  batik.baths.map(bath => (bath.first, batik.faces[bath.dye].name))
+}
+
+test "a month is won by the same name in its year as in the whole log" (
+  entries: List<(NearNewYear, Name)>,
+  bo: Role,
+) {
+  mentions = entries.map(((day, name)) => Mention { day, name: name.name })
+  log = logbook.gather(
+    mentions + [Mention { day: -1, name: "cy" }, Mention { day: 0, name: "ann" }]
+  )
+  whole = Lineup(log, cast.parse(cast_lines(:bo, bo)))
+  expect winners(make(whole, 14))
+    == winners(make(whole.in_year(Year { number: 1969 }), 14))
+      + winners(make(whole.in_year(Year { number: 1970 }), 14))
 }

@@ -14,15 +14,21 @@ pub data Crack { first: DayNumber, opened: DayNumber, last: DayNumber, is_sealed
 pub fn Crack.days(self) -> Days { @last - @first + 1 }
 
 // Returns a crack for each run of at least `patience` days without a mention, in order of date.
-// Time starts with the name's first mention, and stops after the day `end`.
-pub fn find(mentions: MentionDays, end: DayNumber, patience: Days) -> List<Crack> {
-  claim are_cracks_of(result, mentions, end, patience)
+// Time starts with the name's first mention, and stops after the day `end`. A silence that was over
+// before the day `start` is left out, and one that runs into it is kept whole.
+pub fn find(
+  mentions: MentionDays,
+  start: DayNumber,
+  end: DayNumber,
+  patience: Days,
+) -> List<Crack> {
+  claim are_cracks_of(result, mentions, start, end, patience)
 
   var found = List<Crack>()
   for at, day in mentions {
     is_sealed = at + 1 < mentions.size
     last = if is_sealed { mentions[at + 1] - 1 } else { end }
-    if last - day >= patience {
+    if last - day >= patience and last >= start {
       found.push(Crack { first: day + 1, opened: day + patience, last, is_sealed })
     }
   }
@@ -30,7 +36,13 @@ pub fn find(mentions: MentionDays, end: DayNumber, patience: Days) -> List<Crack
   found
 }
 
-pub spec fn are_cracks_of(cracks: [Crack], mentions: [DayNumber], end: Int, patience: Int) -> Bool {
+pub spec fn are_cracks_of(
+  cracks: [Crack],
+  mentions: [DayNumber],
+  start: Int,
+  end: Int,
+  patience: Int,
+) -> Bool {
   // The harm: nobody is blamed for a silence on a day when they spoke, or twice for one silence.
   is_fair = every crack in cracks {
     every day in mentions { day < crack.first or crack.last < day }
@@ -45,16 +57,19 @@ pub spec fn are_cracks_of(cracks: [Crack], mentions: [DayNumber], end: Int, pati
       and crack.opened == crack.first + patience - 1
   }
 
-  // No long silence is missed, whether it ended or not.
+  are_current = every crack in cracks { start <= crack.last }
+
+  // No long silence that lasted until `start` is missed, whether it ended or not.
   is_complete = every i in 0..mentions.size {
-    if silent_days_after(mentions, i, end) >= patience {
+    silent = silent_days_after(mentions, i, end)
+    if silent >= patience and mentions[i] + silent >= start {
       any crack in cracks {
         crack.first == mentions[i] + 1 and crack.is_sealed == (i + 1 < mentions.size)
       }
     }
   }
 
-  is_fair and is_in_order and are_whole and is_complete
+  is_fair and is_in_order and are_whole and are_current and is_complete
 }
 
 spec fn silent_days_after(mentions: [DayNumber], i: Int, end: Int) -> Int {

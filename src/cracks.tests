@@ -1,20 +1,25 @@
 test "a silence cracks on its last day of patience, and not before" {
-  expect find([0, 14], 14, 14) == []
-  expect find([0, 15], 15, 14) == [Crack { first: 1, opened: 14, last: 14, is_sealed: true }]
-  expect find([0], 13, 14) == []
-  expect find([0], 14, 14) == [Crack { first: 1, opened: 14, last: 14, is_sealed: false }]
+  expect find([0, 14], 0, 14, 14) == []
+  expect find([0, 15], 0, 15, 14) == [Crack { first: 1, opened: 14, last: 14, is_sealed: true }]
+  expect find([0], 0, 13, 14) == []
+  expect find([0], 0, 14, 14) == [Crack { first: 1, opened: 14, last: 14, is_sealed: false }]
 }
 
-expect find([100, 100, 101], 101, 1) == []  // The days before a name appears aren't a silence.
+expect find([100, 100, 101], 100, 101, 1) == []  // The days before a name appears aren't a silence.
+
+test "a silence is kept whole if even its last day is in the story" {
+  expect find([0, 20], 19, 20, 14) == [Crack { first: 1, opened: 14, last: 19, is_sealed: true }]
+  expect find([0, 20], 20, 20, 14) == []
+}
 
 test "the longest silence fits the calendar" {
-  found = find([-719_528], 2_932_896, 14)
+  found = find([-719_528], -719_528, 2_932_896, 14)
   expect found.map(crack => crack.days()) == [calendar_days - 1]
   expect reach(calendar_days - 2, calendar_days) < reach(calendar_days - 1, calendar_days)
 }
 
 test "the worst crack is the longest, and then the latest" {
-  expect worst(find([0, 20, 50, 80, 100], 100, 14))?.first == 51
+  expect worst(find([0, 20, 50, 80, 100], 0, 100, 14))?.first == 51
   expect worst([]) is none
 }
 
@@ -29,6 +34,7 @@ type SmallPatience = Int where 1 <= it <= 12
 test "matches a walk through the calendar" (
   first: SmallDay,
   more: List<SmallDay>,
+  start: SmallDay,
   patience: SmallPatience,
 ) {
   var mentions: List<DayNumber> = [first]
@@ -48,5 +54,6 @@ test "matches a walk through the calendar" (
     }
   }
 
-  expect find(mentions, 60, patience) == expected
+  expect find(mentions, 0, 60, patience) == expected
+  expect find(mentions, start, 60, patience) == expected.filter(crack => crack.last >= start)
 }

@@ -4,7 +4,7 @@ import ./lineup { Lineup }
 
 fn cracks_of(log: Logbook, name: Str) -> List<Crack> {
   subject = log.subjects.first_where(other => other.name == name) else panic("no such name")
-  cracks.find(subject.days, log.last_day(), 14)
+  cracks.find(subject.days, log.first_day(), log.last_day(), 14)
 }
 
 test "every seed tells the story, within one year" (seed: Int) {

@@ -3,9 +3,15 @@ import colors { Color }
 import time { DayNumber }
 import ./cast { Cast, Settings }
 import ./logbook { Logbook, MentionDays, Subject }
+import ./years { Year }
 
 // A name that gets a face.
-pub data Character { name: Text, days: MentionDays, settings: Settings }
+pub data Character {
+  name: Text,
+  days: MentionDays,     // Its mentions in the story, which make its coats and win its months.
+  history: MentionDays,  // Those and any earlier ones, since a silence can run into the story.
+  settings: Settings,
+}
 
 // The mentions that count toward winning a month.
 pub fn Character.bids(self) -> [DayNumber] {
@@ -14,7 +20,7 @@ pub fn Character.bids(self) -> [DayNumber] {
   if @settings.is_undyed { [] } else { @days }
 }
 
-// The characters are in the logbook's order. The dates are the whole log's, hidden names and all.
+// The characters are in the logbook's order. Hidden names count for the dates too.
 pub type Lineup {
   pub readonly characters: List<Character>,
   pub readonly first_day: DayNumber,
@@ -24,7 +30,8 @@ pub type Lineup {
 }
   claim @characters.size > 0
   claim every character in @characters {
-    every day in character.days { @first_day <= day <= @last_day }
+    (every day in character.days { @first_day <= day <= @last_day })
+      and every day in character.history { day <= @last_day }
   }
 
 pub data NoFaces {}
@@ -40,13 +47,20 @@ pub fn Lineup.new(log: Logbook, cast: Cast = Cast()) -> Lineup {
   }
 
   claim if succeeds {
-    every character in result.characters { character.settings == cast.settings_of(character.name) }
+    every character in result.characters {
+      character.settings == cast.settings_of(character.name) and character.history == character.days
+    }
   }
 
   merged = cast.respell(log)
   characters = merged.subjects
     .map(subject => {
-      Character { name: subject.name, days: subject.days, settings: cast.settings_of(subject.name) }
+      Character {
+        name: subject.name,
+        days: subject.days,
+        history: subject.days,
+        settings: cast.settings_of(subject.name),
+      }
     })
     .filter(character => not character.settings.is_hidden)
 
@@ -60,14 +74,37 @@ pub fn Lineup.new(log: Logbook, cast: Cast = Cast()) -> Lineup {
   }
 }
 
+// Narrows the story to one year. The characters keep their order, since that settles a tied month.
+pub fn Lineup.in_year(self, year: Year) -> Lineup {
+  first_day = max(@first_day, year.first_day())
+  last_day = min(@last_day, year.last_day())
+  characters = @characters
+    .filter(character => character.days.any(day => first_day <= day <= last_day))
+    .map(character => character.between(first_day, last_day))
+
+  if characters.is_empty() { fail NoFaces {} }
+  Lineup { ..self, characters, first_day, last_day }
+}
+
+fn Character.between(self, first: DayNumber, last: DayNumber) -> Character {
+  Character {
+    ..self,
+    days: @days.filter(day => first <= day <= last),
+    history: @history.filter(day => day <= last),
+  }
+}
+
 // Whether this is the `earlier` lineup with more mentions, all of them after its last day.
 pub spec fn Lineup.continues(self, earlier: Lineup) -> Bool {
-  earlier.last_day <= @last_day
+  earlier.first_day == @first_day
+    and earlier.last_day <= @last_day
     and earlier.characters.size <= @characters.size
     and every id, character in @characters {
       had = character.days.filter(day => day <= earlier.last_day)
       if earlier.characters.get(id) is some(before) {
-        had == before.days and character.settings == before.settings
+        had == before.days
+          and character.history.filter(day => day <= earlier.last_day) == before.history
+          and character.settings == before.settings
       } else {
         had.is_empty()
       }

@@ -21,10 +21,11 @@ proof fn crack_stays(
   later_found: [Crack],
   later_days: MentionDays,
   later_end: DayNumber,
+  start: DayNumber,
   patience: Days,
 ) {
-  require cracks.are_cracks_of(found, days, end, patience), found.has(crack)
-  require cracks.are_cracks_of(later_found, later_days, later_end, patience)
+  require cracks.are_cracks_of(found, days, start, end, patience), found.has(crack)
+  require cracks.are_cracks_of(later_found, later_days, start, later_end, patience)
   require every day in days { day <= end and later_days.has(day) }
   require every day in later_days { (day > end or days.has(day)) and day <= later_end }
   require end <= later_end
@@ -81,11 +82,12 @@ proof fn face_keeps_crack(
   crack_stays(
     crack,
     before.faces[id].cracks,
-    earlier.characters[id].days,
+    earlier.characters[id].history,
     before.last_day,
     after.faces[id].cracks,
-    later.characters[id].days,
+    later.characters[id].history,
     after.last_day,
+    before.first_day,
     before.faces[id].patience,
   )
 }
