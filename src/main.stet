@@ -1,4 +1,4 @@
-// silence [LOG] [--cast FILE] [-o POSTER]
+// silence [LOG] [--cast FILE] [--year YYYY] [-o POSTER]
 //
 // Reads the log, or invents one, and writes the poster. Only this module touches files.
 import cli
@@ -12,6 +12,7 @@ import ./lineup { Lineup }
 import ./logbook { BadLine, EmptyLog, Logbook }
 import ./poster
 import ./story
+import ./years { Year }
 
 // Turns a log of dates and names into a batik poster, in SVG. Each line of LOG is like
 // "2026-03-04 Ann", and - reads standard input. With no LOG, it invents a lighthouse keeper's.
@@ -20,6 +21,7 @@ data Options {
   out: cli.FileOrDash?,  // save to this file, and print nothing
   cast: cli.File?,       // give names their own settings, from this file
   only: Bool,            // hide every name that isn't in the cast
+  year: Year?,           // show just this calendar year
   silence: Days = 14,    // how many days without a mention crack the wax
   title: Text?,          // the words at the top of the poster
   seed: Int = 1,         // model other faces, and invent another year
@@ -30,7 +32,11 @@ data Options {
     not only or cast is not none, "--only needs a --cast"
 
 Options is cli.Cli {
-  log as "LOG", out as "-o --out FILE", cast as "--cast FILE", silence as "--silence DAYS"
+  log as "LOG",
+  out as "-o --out FILE",
+  cast as "--cast FILE",
+  year as "--year YYYY",
+  silence as "--silence DAYS"
 }
 
 // Nothing is saved to a path that hasn't just been looked at, and found safe.
@@ -119,10 +125,18 @@ fn make_batik(log: Logbook, cast: Cast, options: Options) -> Batik {
     Log.line("silence: warning: the log never mentions {system.unquoted_line(name)}")
   }
 
-  lineup = Lineup(log, cast) catch _ {
+  whole = Lineup(log, cast) catch _ {
     fail Failure {
       exit_code: 1,
       message: "no faces are left, since every name in the log is hidden",
+    }
+  }
+
+  year = options.year else return batik.make(whole, options.silence)
+  lineup = whole.in_year(year) catch _ {
+    fail Failure {
+      exit_code: 1,
+      message: "no faces are left, since {year} has no mentions, or only hidden ones",
     }
   }
 

@@ -3,6 +3,19 @@ import time { Date, DayNumber }
 
 pub data Year { number: time.Year }
 
+pub Year is Shown {
+  fn text(self) -> Text { @number.zero_pad(4) }
+}
+
+pub Year is FromText {
+  misfit = "must be four digits, such as 2027"
+
+  fn read(text: Str) -> Year? {
+    if text.size != 4 { return none }
+    Year { number: try time.Year.of(try text.parse_digits(10)) }
+  }
+}
+
 pub fn Year.first_day(self) -> DayNumber { Date { year: @number, month: 1, day: 1 }.day_number() }
 
 pub fn Year.last_day(self) -> DayNumber { Date { year: @number, month: 12, day: 31 }.day_number() }
