@@ -18,6 +18,10 @@ assert poster((at // 100, at % 20) for at in range(500_000)) == (20, 0, 165)
 assert poster((at, at) for at in range(1000)) == (1000, 986, 33)
 assert poster([(0, 0)] + [(day, 1) for day in range(0, 3_652_059, 200)]) == (2, 18_261, 18_261)
 
+# One year of half a million mentions, and the calendar's last, which one silence has run into.
+assert poster(((at // 100, at % 20) for at in range(500_000)), "--year", "0007") == (20, 0, 12)
+assert poster([(0, 0), (1, 1), (3_652_058, 0)], "--year", "9999") == (1, 1, 1)
+
 # A cast of 100,000 names with a colour each, of which 10 are shown and one wins every month.
 with open("cast", "w") as cast:
     for at in range(100_000):

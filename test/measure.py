@@ -289,14 +289,19 @@ def apply_cast(log, patience, cast, only):
     return mentions, roles
 
 
-def check(log, patience, cast={}, only=False):
+def check(log, patience, cast={}, only=False, year=None):
     options = save_cast(cast, "cast") + ["--only"] * only
-    mentions, roles = apply_cast(log, patience, cast, only)
+    history, roles = apply_cast(log, patience, cast, only)
     start, end = min(log)[0], max(log)[0]
+    if year:
+        options += ["--year", str(year)]
+        start, end = max(start, date(year, 1, 1)), min(end, date(year, 12, 31))
+    mentions = [(day, name) for day, name in history if start <= day <= end]
+    roles = {name: roles[name] for _, name in mentions}
     poster = draw(log, patience, *options)
     faces = {title(face): face for face in groups(poster, "face")}
     key = {entry.find(SVG + "text").text: entry for entry in groups(poster, "entry")}
-    order = list(dict.fromkeys(name for _, name in sorted(mentions)))
+    order = list(dict.fromkeys(name for _, name in sorted(history) if name in roles))
     assert list(faces) == list(key) == order
     colors = {name: entry.find(SVG + "circle").get("fill") for name, entry in key.items()}
     check_colors(colors, cast)
@@ -312,7 +317,8 @@ def check(log, patience, cast={}, only=False):
     measured, stain_ends, told = [], [], []
     for name, face in faces.items():
         silence = roles[name].silence
-        gaps = silences({day for day, who in mentions if who == name}, end, silence)
+        gaps = silences({day for day, who in history if who == name}, end, silence)
+        gaps = [(days, sealed) for days, sealed in gaps if days[-1] >= start]
         coats = sum(who == name for _, who in mentions)
         mood = "asleep" if not gaps else "mended" if gaps[-1][1] else "staring"
         told += [f"name {name}", f"  {mood}, coats {coats}, silence {silence}"]
@@ -342,6 +348,19 @@ def check(log, patience, cast={}, only=False):
         assert days == more_days or run_length < longer, (days, more_days)
 
 
+def check_years(log, patience, cast={}, only=False):
+    """Each year's poster is true, and together they have just the whole log's baths."""
+    options = save_cast(cast, "cast") + ["--only"] * only
+    whole = run_on(log, patience, *options)
+    baths = []
+    for year in sorted({day.year for day, _ in apply_cast(log, patience, cast, only)[0]}):
+        check(log, patience, cast, only, year)
+        poster = run_on(log, patience, "--year", str(year), *options)
+        assert poster == whole or min(log)[0].year < max(log)[0].year, year
+        baths += map(title, groups(ElementTree.fromstring(poster), "bath"))
+    assert baths == list(map(title, groups(ElementTree.fromstring(whole), "bath")))
+
+
 keeper = [line.split(" ", 1) for line in run("--print-log").decode().splitlines()]
 check([(date.fromisoformat(day), name) for day, name in keeper], 14)
 
@@ -350,7 +369,9 @@ for _ in range(80):
     names = ["Ann", "Bo & <Cy>", "Zoë", "the hall", "'A\""][: rng.randint(1, 5)]
     span = rng.choice([1, 40, 200, 900])
     days = [date(2023, 12, 1) + timedelta(rng.randrange(span)) for _ in range(rng.randint(1, 70))]
-    check([(day, rng.choice(names)) for day in days], rng.choice([1, 5, 14, 45]))
+    log, patience = [(day, rng.choice(names)) for day in days], rng.choice([1, 5, 14, 45])
+    check(log, patience)
+    check_years(log, patience)
 
 # Any mixture of settings, on names that the log spells in several ways or not at all.
 for _ in range(100):
@@ -368,6 +389,7 @@ for _ in range(100):
     patience, only = rng.choice([1, 5, 14, 45]), rng.random() < 0.3
     if apply_cast(log, patience, cast, only)[0]:  # With no faces there's no poster, as main.tests checks.
         check(log, patience, cast, only)
+        check_years(log, patience, cast, only)
 
 # Every way for three names to share a month's first and last days, most of which are ties.
 places = [(date(2024, 2, day), name) for day in (1, 29) for name in ("Ann", "Bo", "Cy")]
@@ -379,6 +401,10 @@ for count in range(1, len(places) + 1):
 # Ann's crack meets only clear water, and Bo and Cy each hold 30 days of Di's.
 check([(date(2026, 1, 31), "Ann"), (date(2026, 3, 1), "Ann")], 14)
 check([(date(2026, 3, 31), "Di"), (date(2026, 4, 9), "Bo"), (date(2026, 5, 30), "Cy")], 14)
+
+# Ann's silence lasts through a year in which she has no face, and ends on either side of New Year.
+for back in (date(2027, 1, 1), date(2027, 1, 2)):
+    check_years([(date(2025, 6, 1), "Ann"), (date(2026, 6, 1), "Bo"), (back, "Ann")], 14)
 
 # One day still tells two cracks apart when both last for a thousand years.
 check([(date(1000, 1, 1), "Ann"), (date(1000, 1, 2), "Bo"), (date(2000, 1, 1), "Cy")], 14)
