@@ -1,8 +1,9 @@
 // Turns the log's months into dye baths.
-part proofs/baths
+part proofs/baths, proofs/years
 
 import time { Date, DayNumber, YearMonth }
 import ./lineup { Character, Lineup }
+import ./years { Year }
 
 // One calendar month. Its dye is the position, in the lineup, of the name that dominated it.
 pub data Bath { first: DayNumber, last: DayNumber, dye: Size } where first <= last

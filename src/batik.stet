@@ -9,6 +9,7 @@ import ./dyes
 import ./lineup { Lineup }
 import ./logbook { MentionDays }
 import ./stains { Stretch }
+import ./years { Year }
 
 pub data Face {
   name: Text,
@@ -187,6 +188,47 @@ pub proof fn others_settings_leave_cracks(
       face.patience,
     )
   }
+}
+
+// A year has just the whole log's baths for its months, and the same name wins each.
+pub proof fn year_keeps_winners(
+  whole: Lineup,
+  all: Batik,
+  year: Year,
+  narrowed: Lineup,
+  one: Batik,
+) {
+  require all.shows(whole), one.shows(narrowed), narrowed.is_year_of(whole, year)
+
+  claim every bath in one.baths {
+    year.has(bath.first) and any again in all.baths { has_same_winner(one, bath, all, again) }
+  }
+
+  claim every again in all.baths {
+    not year.has(again.first) or any bath in one.baths { has_same_winner(one, bath, all, again) }
+  }
+
+  prove every bath in one.baths {
+    year.has(bath.first) and any again in all.baths { has_same_winner(one, bath, all, again) }
+  } by {
+    baths.year_invents_no_bath(bath, whole, all.baths, year, narrowed)
+  }
+
+  prove every again in all.baths {
+    not year.has(again.first) or any bath in one.baths { has_same_winner(one, bath, all, again) }
+  } by {
+    if year.has(again.first) {
+      baths.year_loses_no_bath(again, whole, year, narrowed, one.baths)
+    }
+  }
+}
+
+spec fn has_same_winner(one: Batik, bath: Bath, other: Batik, again: Bath) -> Bool {
+  bath.first == again.first
+    and bath.last == again.last
+    and bath.dye < one.faces.size
+    and again.dye < other.faces.size
+    and one.faces[bath.dye].name == other.faces[again.dye].name
 }
 
 // Only a crack that lay open on the last date can get longer.

@@ -76,14 +76,69 @@ pub fn Lineup.new(log: Logbook, cast: Cast = Cast()) -> Lineup {
 
 // Narrows the story to one year. The characters keep their order, since that settles a tied month.
 pub fn Lineup.in_year(self, year: Year) -> Lineup {
+  claim fails == every character in @characters { not character.is_mentioned_in(year) }
+  claim if succeeds {
+    every day: DayNumber {
+      (result.first_day <= day <= result.last_day)
+        == (@first_day <= day <= @last_day and year.has(day))
+    }
+  }
+
+  claim if succeeds { result.is_year_of(self, year) }
+  claim if succeeds {
+    result.reserved_colors == @reserved_colors and result.may_omit_names == @may_omit_names
+  }
+
+  // The harm: a log that lies within the year isn't changed at all.
+  claim if year.has(@first_day) and year.has(@last_day) { succeeds and identical(result, self) }
+
   first_day = max(@first_day, year.first_day())
   last_day = min(@last_day, year.last_day())
-  characters = @characters
-    .filter(character => character.days.any(day => first_day <= day <= last_day))
-    .map(character => character.between(first_day, last_day))
+  kept = @characters.filter(character => character.days.any(day => first_day <= day <= last_day))
+  characters = kept.map(character => character.between(first_day, last_day))
+  prove every character in @characters {
+    every day in character.days { (first_day <= day <= last_day) == year.has(day) }
+  }
+
+  proof filter_same(
+    @characters,
+    character => character.days.any(day => first_day <= day <= last_day),
+    character => character.is_mentioned_in(year),
+  )
+
+  prove every id, character in kept {
+    characters[id].days == character.days.filter(day => year.has(day))
+  } by {
+    filter_same(character.days, day => first_day <= day <= last_day, day => year.has(day))
+  }
+
+  prove if year.has(@first_day) and year.has(@last_day) { identical(characters, @characters) } by {
+    prove first_day == @first_day and last_day == @last_day
+    prove identical(kept, @characters)
+    prove every id, character in kept { identical(characters[id], character) } by {
+      filter_all(character.days, day => first_day <= day <= last_day)
+      filter_all(character.history, day => day <= last_day)
+    }
+  }
 
   if characters.is_empty() { fail NoFaces {} }
   Lineup { ..self, characters, first_day, last_day }
+}
+
+// Whether this has just the names that `whole` mentions in the year, in their order. Each has that
+// year's mentions, and remembers none from after the story.
+pub spec fn Lineup.is_year_of(self, whole: Lineup, year: Year) -> Bool {
+  shown = whole.characters.filter(character => character.is_mentioned_in(year))
+  @characters.size == shown.size and every id, character in @characters {
+    character.name == shown[id].name
+      and character.settings == shown[id].settings
+      and character.days == shown[id].days.filter(day => year.has(day))
+      and character.history == shown[id].history.filter(day => day <= @last_day)
+  }
+}
+
+pub spec fn Character.is_mentioned_in(self, year: Year) -> Bool {
+  any day in @days { year.has(day) }
 }
 
 fn Character.between(self, first: DayNumber, last: DayNumber) -> Character {

@@ -16,6 +16,8 @@ pub Year is FromText {
   }
 }
 
+pub spec fn Year.has(self, day: DayNumber) -> Bool { time.date_of_epoch_day(day).year == @number }
+
 pub fn Year.first_day(self) -> DayNumber { Date { year: @number, month: 1, day: 1 }.day_number() }
 
 pub fn Year.last_day(self) -> DayNumber { Date { year: @number, month: 12, day: 31 }.day_number() }
