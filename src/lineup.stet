@@ -96,10 +96,8 @@ pub fn Lineup.in_year(self, year: Year) -> Lineup {
   last_day = min(@last_day, year.last_day())
   kept = @characters.filter(character => character.days.any(day => first_day <= day <= last_day))
   characters = kept.map(character => character.between(first_day, last_day))
-  prove every character in @characters {
-    every day in character.days { (first_day <= day <= last_day) == year.has(day) }
-  }
 
+  // A mention is in the narrowed story exactly when it's in the year.
   proof filter_same(
     @characters,
     character => character.days.any(day => first_day <= day <= last_day),

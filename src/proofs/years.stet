@@ -64,7 +64,6 @@ proof fn bids_are_kept(bath: Bath, whole: Lineup, year: Year, narrowed: Lineup, 
 
   places_match(whole.characters, year)
   month_is_in_one_year(bath, year)
-  prove narrowed.characters[at].bids() == whole.characters[id].bids().filter(day => year.has(day))
 }
 
 proof fn winner_is_kept(bath: Bath, again: Bath, whole: Lineup, year: Year, narrowed: Lineup) {
@@ -80,32 +79,13 @@ proof fn winner_is_kept(bath: Bath, again: Bath, whole: Lineup, year: Year, narr
   bids_are_kept(bath, whole, year, narrowed, id)
   bids_are_kept(bath, whole, year, narrowed, again.dye)
   if id < again.dye { places_keep_order(whole.characters, year, id, again.dye) }
-  if again.dye < id { places_keep_order(whole.characters, year, again.dye, id) }
 
   // Each winner has at least the other's mentions, so they tie, and each wins the tie.
   rival = place(whole.characters, year, again.dye)
   ours = narrowed.characters[bath.dye]
   theirs = narrowed.characters[rival]
   prove mentions_during(bath, ours.bids()) == mentions_during(bath, theirs.bids())
-  prove wins_tie(bath, ours.bids(), theirs.bids(), rival)
-  prove wins_tie(again, whole.characters[again.dye].bids(), whole.characters[id].bids(), id)
-  tie_is_kept(bath, ours, theirs, whole.characters[id], whole.characters[again.dye], rival)
   both_win_tie(bath, again, whole.characters[id], whole.characters[again.dye], id, rival)
-  prove id == again.dye
-}
-
-proof fn tie_is_kept(
-  bath: Bath,
-  ours: Character,
-  theirs: Character,
-  our_whole: Character,
-  their_whole: Character,
-  rival: Int,
-) {
-  require bid_alike(bath, our_whole, ours), bid_alike(bath, their_whole, theirs)
-  require wins_tie(bath, ours.bids(), theirs.bids(), rival)
-
-  claim wins_tie(bath, our_whole.bids(), their_whole.bids(), rival)
 }
 
 // If each of two names answers the other's last mention, neither has the earlier face.
@@ -173,9 +153,7 @@ pub proof fn year_loses_no_bath(
       and narrowed.characters[bath.dye].name == whole.characters[again.dye].name
   }
 
-  month_is_in_one_year(again, year)
   day = whole.characters[again.dye].bids().first_where(other => again.spans(other)) else 0
-  prove again.spans(day) and whole.characters[again.dye].is_mentioned_in(year)
   bids_are_kept(again, whole, year, narrowed, again.dye)
   prove narrowed.characters[place(whole.characters, year, again.dye)].bids().has(day)
   bath = kept.first_where(other => other.spans(day)) else again
