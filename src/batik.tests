@@ -221,3 +221,25 @@ test "a month is won by the same name in its year as in the whole log" (
     == winners(make(whole.in_year(Year { number: 1969 }), 14))
       + winners(make(whole.in_year(Year { number: 1970 }), 14))
 }
+
+test "later months never remove a year's stain, even if an old name comes back" (
+  last_year: List<(HalfYear, Name)>,
+  early: List<(HalfYear, Name)>,
+  late: List<(u8, Name)>,
+) {
+  year = Year { number: 1970 }
+  var mentions = last_year.map(((day, name)) => Mention { day: -1 - day, name: name.name })
+  for (day, name) in early { mentions.push(Mention { day, name: name.name }) }
+  mentions.push(Mention { day: 0, name: "ann" })
+  before = make(Lineup(logbook.gather(mentions)).in_year(year), 14)
+  for (day, name) in late {
+    mentions.push(Mention { day: 181 + Int(day), name: name.name })
+  }
+
+  after = make(Lineup(logbook.gather(mentions)).in_year(year), 14)
+
+  for face in before.faces {
+    had = stains_of(before, face.name)
+    expect stains_of(after, face.name).first_items(had.size) == had
+  }
+}
