@@ -28,7 +28,7 @@
 ## Other rules
 - A long silence is 14 days without a mention, and `--silence` changes that for every name that has no `silence` in the cast.
 - The story ends on the log's last date, or with the `--year` if that's sooner, and not today. A far-off date isn't refused, so one mistyped year makes every other face stare.
-- With `--year`, a face keeps the place and spelling that the whole log gives it. Its colour and the poster's scale go by that year's baths and cracks, so they can differ from year to year.
+- With `--year`, a face keeps the place and spelling that the whole log gives it. Its colour and the poster's scale go by that year's baths and cracks, so they can differ from year to year. The key's "never cracked" speaks of that year alone.
 - A silence that's still short on 31 December doesn't crack that year's face, however long it lasts. A name with no mention in a year has no face there, even if its crack lay open throughout.
 - `--year` doesn't move the keeper's log, whose year is the seed's. Any other year has no faces.
 - A mention on or before the log's last date corrects the record, and can remove a stain or a crack.

@@ -82,6 +82,17 @@ Two colours are close if the straight distance between them in Oklab, where blac
     bath 2026-01 Priya
     bath 2026-02 New job
 
+## One year
+`--year 2027` shows just that calendar year, in the poster or the printed story. The year is four digits. `--print-log` checks it, but still prints the whole log.
+
+- The story runs from 1 January to 31 December, but never starts before the log's first date or ends after its last.
+- Just the names mentioned in that year get faces, in the whole log's order and spellings. Coats and baths count that year's mentions alone.
+- Faces are as they stood on the story's last day, so a later mention seals nothing.
+- A crack that was over before the year began is left off. One that runs into the year keeps its true dates and its whole length, but has only that year's stains.
+- A cast applies as usual, and its `name` gets a warning only if the whole log never mentions it.
+
+The keeper's year depends on `--seed`, and `--print-log` shows which it is.
+
 ## Reading the poster
 - A **sleeping** face never cracked. A **heavy-lidded** one cracked and was mended. A **staring** one still lies open.
 - A crack grows from the rim as the silence goes on, and each month's bath dyes the stretch that it finds bare. So its colours are a calendar, from the root to the tips.
@@ -93,15 +104,18 @@ Two colours are close if the straight distance between them in Oklab, where blac
 - Gathering mentions under their names loses none and invents none, and no name gets two faces. A face has a coat for each mention.
 - Respelling by the cast gives each day of a mention to its name's face, and to no other. That it keeps the number of mentions on a day, and so the coats, is only tested.
 - Just the names that aren't hidden get faces. The first and last dates are the whole log's, whatever the cast says.
-- Each crack on a face is one whole long silence of that name, by its own `silence` if it has one, with no mention inside it. No long silence is missed or cracked twice.
+- `--year` keeps just the days of that story that are in the year, and the faces that are mentioned in it, with their order, spellings and settings. Coats and baths then count that year's mentions, and cracks count all mentions up to the story's last day.
+- A year has a bath for just those of its months that have one without `--year`, and the same name wins each.
+- If a log lies within the year, `--year` changes none of the names, mentions, settings or dates that the poster is made from. That the SVG is then the same is only tested.
+- Each crack on a face is one whole long silence of that name, by its own `silence` if it has one, with no mention inside it. No long silence with a day in the story is missed or cracked twice, and no other is shown.
 - A face with the same mentions and silence has its cracks on the same dates, whatever is set for other names.
 - A face is asleep exactly when it has no crack, and staring exactly when it has an open one.
 - On one scale, a longer gap is given a longer crack, measured along its trunk, though the difference may be too small to see. No crack is too long for its poster's scale.
 - Each calendar month with a mention of a name that's neither undyed nor hidden has one bath, and no other month has any. Its dye is the one of those names that was mentioned most in it. A tie goes to the one mentioned latest, and then to the later face.
 - A crack has a stain from each bath during which it lay open, and from no other. Each stain ends at the last day that the crack lay open in that bath, and none hides another. Only a tip that ends in clear water is left bare.
-- If mentions are added after a log's last date, and the faces' order, their settings and `--silence` stay the same, every crack and stain is still there. A finished month's stain has the same name's dye, and ends on the same day. One from the log's last month may spread, or pass to another name. A mention on or before the last date isn't covered, and can remove a stain (see NOTES.md).
+- If mentions are added after a log's last date, and the faces keep their places in the order, and their settings, `--silence` and `--year` stay the same, every crack and stain is still there. A finished month's stain has the same name's dye, and ends on the same day. One from the log's last month may spread, or pass to another name. A mention on or before the last date isn't covered, and can remove a stain (see NOTES.md). With `--year`, a name that comes back from an earlier year can move the others' places, and that case is only tested.
 - The fracture chosen for the key is the face's longest, and the latest of equals.
-- A face that's given a colour has it, and a face that's given none has none of the cast's.
+- A face that's given a colour has it, and a face that's given none has none of the cast's, and no built-in colour that's close to one. The measure of close is only tested.
 
 It's also proved that the program writes to no file but through `--out`, and only after its check of that path has passed. The check itself is only tested, and can't see a file that another program puts there during the save.
 
@@ -111,8 +125,8 @@ The proofs rely on Stet's library for the calendar and for which spellings are o
 - Reading the log's text and printing it back. Combinations of the time forms are tried in each layout of a line, as are line endings and ways of quoting cells. Generated notes are tried in the cells after a name, and each invisible character at every place in a log. Awkward names are printed and read back.
 - Reading the cast, refusing a spelling or colour that's used twice, finding each name's spelling and settings, `--only` and the warnings.
 - The order of the faces, and that later mentions keep it. Which of the other colours each name gets, and the colour of an open eye.
-- The options, the exit codes, saving, and which files `--out` may replace.
-- All of the drawing. test/measure.py reads finished posters and compares them with a day-by-day model, with no cast and with generated ones. It checks that longer gaps are drawn longer, where each stain ends along its crack, and that cracks lie on their own faces and above the wax. It also checks who won each month, the calendar, the heading, the captions and the key, that no hidden name is written, and that the printed story agrees with the poster. test/lettering.py checks that titles and names have room, in Liberation Serif alone.
+- The options, reading the year, the exit codes, saving, and which files `--out` may replace.
+- All of the drawing. test/measure.py reads finished posters and compares them with a day-by-day model, with no cast and with generated ones, for the whole log and for each year. It checks that longer gaps are drawn longer, where each stain ends along its crack, and that cracks lie on their own faces and above the wax. It also checks who won each month, the calendar, the heading, the captions and the key, that no hidden name is written, and that the printed story agrees with the poster. test/lettering.py checks that titles and names have room, in Liberation Serif alone.
 
 How the poster looks was judged by eye, in Chromium alone.
 
