@@ -1,0 +1,43 @@
+# Reviews
+
+## 2027-01-06, at 74a4d63
+One bug, in reading a log. None was found in `--year`, the cast or saving.
+
+### Tried
+- 3,000 generated logs and casts, each whole and for three years, against a model written for this review. They crowd around New Year, with ties, leap years, aliases and hidden names. Every printed story and warning count matched. A quarter were drawn too, as well-formed SVG with the right number of cracks.
+- 15,000 lines of quotes, marks, times, control characters and markup. Each was refused, or read back the same from `--print-log` and made well-formed SVG.
+- By hand: spreadsheet layouts, logs that were doubled or cut short, a poster as a log, the years 0000 and 9999, bad years, and extreme seeds.
+- `--out` through links, descriptors and odd paths, onto the log, and four runs at once. No log was lost, and no poster was torn.
+- 300 cast colours against a separate Oklab. Just the close built-in colours were passed over.
+- A million mentions took 0.9 s, 2,000 names 8 s, and 100,000 cracks 19 s. Two posters were looked at in Chromium.
+
+### Bug: with columns for a start and an end, the end time becomes the name
+Input, with `--print-story`:
+
+    date,start,end,song
+    2026-03-01,9:30,10:30,Clair de lune
+    2026-03-11,18:00,18:45,Clair de lune
+    2026-03-21,9:30,10:15,Clair de lune
+
+**Right answer:** one face, Clair de lune, asleep with 3 coats. NOTES.md says that "a cell that holds only a time isn't the name if a note follows", and its rule 9 that a time never changes whose a mention is. The same rows give that answer when they begin like `2026-03-01T9:30,10:30,`.
+
+**What it did:** it exited with 0 and no warning, with three faces called `10:30`, `18:45` and `10:15`, and none for the song. `10:30` stares, with a crack of 20 days that stands for no real gap.
+
+A comment in src/logbook.tests shows that skipping just one time was meant, and NOTES.md promises a second only after a `T`. But README.md doesn't give it among its limits.
+
+### For the owner to decide
+Each of these was seen. All but the last two are gaps that README.md or NOTES.md names.
+
+1. **A silence from last year can cover this year's face, in the wrong name's colour.** Mention Ann on 2026-06-01 and next on 2027-01-02, with New job winning June to December and Gym winning January. With `--year 2027`, Ann has a crack of 214 days, of which one is in 2027. All of it, and her eyes, are in Gym's colour. Should it be left off, cut to this year's days, or left bare where other years dyed it?
+2. **A mixed colour can be all but the same as the cast's.** With 13 names, of which the cast gives one `#00acc1`, another gets `#00adca`, which is 0.01 away. The red that you couldn't tell apart was 0.04 away. With README.md's `#c8402a`, a close colour first comes at 25 names. Even with no cast, 18 names have two colours 0.045 apart, though NOTES.md expects that from about 30. Should mixed colours be passed over too?
+3. **A mistyped `also` leaves a hidden person on the poster.** With `name Robert`, `also Bobb` and `hidden`, a log that has Robert and Bob shows Bob, with no warning. Should an unused `also` get one?
+4. **`--out` replaces any file that begins with `<svg`.** A `logo.svg` that wasn't a poster was replaced without a word. Should it replace only this program's posters?
+5. **One mistyped year spoils the current year's poster too.** With Ann on 2027-01-01 and 2027-01-05, and Bo on 2072-01-05, `--year 2027` runs to 31 December and gives Ann an open crack of 360 days. Bo has no face, so nothing points to the slip. Should a far-off date get a warning?
+6. **A note can become a face.** `2026-03-01,,birthday` is "birthday". A quoted note whose second line is `2026-03-20 call back"` adds a mention of `call back"`, and moves the story's end.
+7. **Names that look alike get two faces.** `O'Neil` isn't `O’Neil`, and `Mum ❤` with U+FE0F after it isn't the one without. An `also` can join them.
+8. **A bad first line is dropped if its first word is "date".** `Date night 2026-03-01` is taken for a heading, where any other bad line refuses the log.
+
+### What's called proved
+- README.md said that no name gets two faces. That isn't proved of the spellings that a cast joins. In a scratch copy, `Cast.respell` was changed to rename Grandma to Gran without merging the two, and its claims and `Lineup.new`'s still proved. The committed code does merge them.
+- Those claims don't count mentions either, so the months' winners share the gap that README.md gave for coats alone.
+- No claim says that the command passes its options to the proved code.
