@@ -100,32 +100,45 @@ The keeper's year depends on `--seed`, and `--print-log` shows which it is.
 - The dots around a face are its own colour. The row of points below shows who coloured each month, and the key dates each face's longest silence.
 
 ## How sure it is
-**Proved,** from the mentions that were read to the cracks, baths and stains that the drawing is given:
-- Gathering mentions under their names loses none and invents none, and no name gets two faces. A face has a coat for each mention.
-- Respelling by the cast gives each day of a mention to its name's face, and to no other. That it keeps the number of mentions on a day, and so the coats, is only tested.
-- Just the names that aren't hidden get faces. The first and last dates are the whole log's, whatever the cast says.
-- `--year` keeps just the days of that story that are in the year, and the faces that are mentioned in it, with their order, spellings and settings. Coats and baths then count that year's mentions, and cracks count all mentions up to the story's last day.
-- A year has a bath for just those of its months that have one without `--year`, and the same name wins each.
-- If a log lies within the year, `--year` changes none of the names, mentions, settings or dates that the poster is made from. That the SVG is then the same is only tested.
-- Each crack on a face is one whole long silence of that name, by its own `silence` if it has one, with no mention inside it. No long silence with a day in the story is missed or cracked twice, and no other is shown.
-- A face with the same mentions and silence has its cracks on the same dates, whatever is set for other names.
+**Proved,** of the facts that a poster is drawn from. Reading your files and options, looking names up in the cast, and the drawing itself are only tested.
+
+Faces:
+- Gathering the log's mentions under their names loses none, invents none, and lists no name twice.
+- Just the names that aren't hidden get faces. Each day that such a name was mentioned goes to a face of that name, and to no other. A face has a coat for each of its mentions.
+- Without `--year`, the story has the whole log's first and last dates, whatever the cast says.
+- A face has the colour that the cast gives it. Any other face gets none of the cast's colours, and no built-in one that's close to them. The measure of close is only tested.
+
+Cracks:
+- Each crack is one whole long silence, with no mention of its name inside it. "Long" goes by the face's own `silence`, if it has one.
+- Every long silence with a day in the story makes one crack, and no other silence makes any.
+- Other names' settings don't change the dates of a face's cracks.
 - A face is asleep exactly when it has no crack, and staring exactly when it has an open one.
-- On one scale, a longer gap is given a longer crack, measured along its trunk, though the difference may be too small to see. No crack is too long for its poster's scale.
-- Each calendar month with a mention of a name that's neither undyed nor hidden has one bath, and no other month has any. Its dye is the one of those names that was mentioned most in it. A tie goes to the one mentioned latest, and then to the later face.
-- A crack has a stain from each bath during which it lay open, and from no other. Each stain ends at the last day that the crack lay open in that bath, and none hides another. Only a tip that ends in clear water is left bare.
-- If mentions are added after a log's last date, and the faces keep their places in the order, and their settings, `--silence` and `--year` stay the same, every crack and stain is still there. A finished month's stain has the same name's dye, and ends on the same day. One from the log's last month may spread, or pass to another name. A mention on or before the last date isn't covered, and can remove a stain (see NOTES.md). With `--year`, a name that comes back from an earlier year can move the others' places, and that case is only tested.
-- The fracture chosen for the key is the face's longest, and the latest of equals.
-- A face that's given a colour has it, and a face that's given none has none of the cast's, and no built-in colour that's close to one. The measure of close is only tested.
+- On one poster, a longer gap is given a longer crack, though the difference may be too small to see. The poster's scale has room for the longest.
+- The crack chosen for the key is the face's longest, and the latest of equals.
+
+Baths and stains:
+- A month has one bath if it has a mention of a name that's neither undyed nor hidden, and otherwise has none. Of those names, the one mentioned most in it wins. A tie goes to the one mentioned latest, and then to the later face.
+- A crack lies open from the day that its silence becomes long. It has a stain from each of the story's baths during which it lay open, and from no other.
+- A stain ends at the crack's last day in that month, and hides no other stain. Only a tip that ends in a month with no bath is left bare.
+- Mentions added after the log's last date remove no crack or stain, so long as the options, the cast and the order of the faces stay the same. A finished month's stain keeps its name and its last day, though that name's colour can change. A stain from the log's last month may spread, or pass to another name.
+- That last rule leaves out two cases. A mention on or before the last date can remove a stain. With `--year`, a name that comes back from an earlier year can change the order of the faces, and that's only tested.
+
+With `--year`:
+- The story keeps just its days in that year, and the faces mentioned in it, with their order, spellings and settings. Coats and baths count that year's mentions, and cracks count all mentions up to the story's last day.
+- The year's months have the same baths as without `--year`, and the same name wins each.
+- A log that lies within the year keeps all of its names, mentions, settings and dates. That the SVG is then the same is only tested.
+
+These rules share one gap, in the step that applies the cast's spellings. It's only tested that this joins all of a name's spellings into one face, and that it keeps the number of mentions on each day. A slip there could split a face and so invent a silence, or change the coats or who wins a month.
 
 It's also proved that the program writes to no file but through `--out`, and only after its check of that path has passed. The check itself is only tested, and can't see a file that another program puts there during the save.
 
-The proofs rely on Stet's library for the calendar and for which spellings are one name, and take the cast's settings and spellings as they were read and looked up. They don't say that the program never panics.
+The proofs rely on Stet's library for the calendar, and for which spellings are one name. They don't say that the program never panics.
 
 **Only tested:**
 - Reading the log's text and printing it back. Combinations of the time forms are tried in each layout of a line, as are line endings and ways of quoting cells. Generated notes are tried in the cells after a name, and each invisible character at every place in a log. Awkward names are printed and read back.
 - Reading the cast, refusing a spelling or colour that's used twice, finding each name's spelling and settings, `--only` and the warnings.
 - The order of the faces, and that later mentions keep it. Which of the other colours each name gets, and the colour of an open eye.
-- The options, reading the year, the exit codes, saving, and which files `--out` may replace.
+- Reading the options and passing them to the proved code, the exit codes, saving, and which files `--out` may replace.
 - All of the drawing. test/measure.py reads finished posters and compares them with a day-by-day model, with no cast and with generated ones, for the whole log and for each year. It checks that longer gaps are drawn longer, where each stain ends along its crack, and that cracks lie on their own faces and above the wax. It also checks who won each month, the calendar, the heading, the captions and the key, that no hidden name is written, and that the printed story agrees with the poster. test/lettering.py checks that titles and names have room, in Liberation Serif alone.
 
 How the poster looks was judged by eye, in Chromium alone.
