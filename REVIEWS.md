@@ -41,3 +41,27 @@ Each of these was seen. All but the last two are gaps that README.md or NOTES.md
 - README.md said that no name gets two faces. That isn't proved of the spellings that a cast joins. In a scratch copy, `Cast.respell` was changed to rename Grandma to Gran without merging the two, and its claims and `Lineup.new`'s still proved. The committed code does merge them.
 - Those claims don't count mentions either, so the months' winners share the gap that README.md gave for coats alone.
 - No claim says that the command passes its options to the proved code.
+
+## 2027-01-06, second review, at 8e969db
+No new bug was found. This one looked where the first didn't: at posters in a browser, the options, the keeper and interrupted saves.
+
+The bug above still stands. It needs no end column: `2026-03-01 00:00:00,09:30:00,Ann`, with midnight in its date's cell, gives a face called `09:30:00`.
+
+### Tried
+- Posters of 1 to 300 faces in Chromium, with Hebrew, Arabic, Greek and emoji names. On ten, of up to 241 months, pointing found every crack, face and bath, and no lettering overlapped. On five, with 1,281 stretches of crack, none was wholly painted over.
+- 3,000 seeds of the keeper. Each made well-formed SVG, and his printed log gave the same bytes with his title and `--year`.
+- Options that were repeated, empty or badly formed, and titles with markup, control characters and bad UTF-8. `--silence` and a cast's `silence` took the same numbers.
+- About 70 more layouts of a row, and names in several alphabets and cases.
+- Closed streams, partly read input, a full output, and odd file names. A replaced poster keeps its permissions. 30 runs that were stopped while saving each kept the old poster whole, and left a temporary file beside it.
+- A million quoted, non-ASCII rows with a cast took 2.3 s. A cast of 50,000 names, lines of several megabytes and a 100-year log each took under a second.
+
+### For the owner to decide
+Each of these was seen, with exit code 0 and no warning. The numbers follow on from the first review's.
+
+9. **A second `--cast` drops the first, and shows whoever that hid.** With Plumber hidden in `private`, `--cast private --cast family` gives Plumber a face. Two logs are refused. Should two casts be too?
+10. **Piping a log without `-` saves the keeper's poster over yours.** `cat calls.log | silence -o calls.svg` never reads the log. README.md says to name it as `-`. Should it warn?
+11. **Joining two logs can lose a mention, and invent a crack.** If the first has no final line break, `cat` makes a row such as `2026-03-10,Bo,lunch2026-03-12,Ann,tea`, and Ann's mention is taken for part of a note. With her others on 1 and 22 March, she gets a crack of 20 days. Should the command take several logs?
+12. **Some timestamps give every mention its own face.** A comma ends a time, so `2026-03-01 09:30:15,123 Ann`, with the timestamp of Python's logging, is "123 Ann". That of `date -Ins` does the same. So do ranges: `2026-03-01,9:30am-10:30am,Piano` is "9:30am-10:30am", though `2026-03-01 9:30-10:30 Piano` is Piano. Should these forms be read?
+13. **A note can join the name, and so split it.** `2026-03-01,7pm club,birthday` is "club,birthday", and the next row is "club,quiz". README.md asks for quotes there, but a spreadsheet doesn't add them. Likewise `2026-03-02 Ann`, a tab and `birthday` is "Ann birthday". Should the note be cut off?
+14. **Greek capitals make a second face.** Capitals drop their accents, so `ΜΑΡΙΑ` isn't `Μαρία`, who then cracks across a day when she was mentioned. README.md names only Turkish. Should it name Greek too?
+15. **Two long names can print alike.** `Bach, Well-Tempered Clavier, Prelude in C` and `… in D` are both "Bach, Well-Tempered Clavi…" under their faces, and alike in the key. On paper, nothing says which is which. Should a cut keep the part that differs?
