@@ -546,3 +546,32 @@ test "dropping a mark doesn't join broken bytes into a character" {
     }
   }
 }
+
+test "an end time isn't the name" {
+  rows = [
+    "2026-03-01 00:00:00,09:30:00,Ann",
+    "2026-03-02;7pm;8:15 PM;1:15;Lee, Ann;late",
+    `"2026-03-03","9:30 AM","10:30 AM","Ann","flat"`,
+    "2026-03-04\t9:30\t\t10:30 +0100\tAnn",
+    "2026-03-05T09:30Z,10:30,1:00,Ann,11:00",
+    "2026-03-06,9:30,4:33,Cage",
+  ]
+  expect reread(rows.join("\n")) == """
+    2026-03-01 Ann
+    2026-03-02 Lee, Ann
+    2026-03-03 Ann
+    2026-03-04 Ann
+    2026-03-05 Ann
+    2026-03-06 Cage
+
+    """
+}
+
+test "after several times, a name may still look like one" {
+  expect reread("2026-03-01,9:30,10:30,") == "2026-03-01 10:30\n"
+  expect reread("2026-03-02,9:30,7pm club,quiz") == "2026-03-02 \"7pm club\"\n"
+  expect reread("2026-03-03,9:30,10:30,7pm club,quiz") == "2026-03-03 \"7pm club\"\n"
+  expect reread("2026-03-04,9:30,10:30,PM briefing") == "2026-03-04 PM briefing\n"
+  expect reread("2026-03-05,9:30,10:30,4:33") == "2026-03-05 4:33\n"
+  expect reread("2026-03-06,9:30,Ann,10:30,flat") == "2026-03-06 Ann\n"
+}

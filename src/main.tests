@@ -687,3 +687,22 @@ test "a log within one year has the same poster with that year, and so does the 
       == refusal(1, "no faces are left, since 2027 has no mentions, or only hidden ones")
   })
 }
+
+test "a song with a start and an end time has one sleeping face" with scenarios {
+  with_tool(() => {
+    log = """
+      date,start,end,song
+      2026-03-01,9:30,10:30,Clair de lune
+      2026-03-11,18:00,18:45,Clair de lune
+      2026-03-21,9:30,10:15,Clair de lune
+      """
+    stdout = """
+      story 2026-03-01 to 2026-03-21
+      name Clair de lune
+        asleep, coats 3, silence 14
+      bath 2026-03 Clair de lune
+
+      """
+    expect run_command("- --print-story", input: log) == CommandResult { stdout }
+  })
+}
