@@ -335,8 +335,6 @@ test "quotes on a row's cells, or the whole row, only matter to a name that hold
   date = each("2026-03-01", "2026-03-01 9:30 PM", "2026-03-01T09:30Z")
   layouts: List<List<Str>> = [[], [""], ["", ""], ["", "7pm"], ["7pm", ""]]
   for between in layouts {
-    // A second time is only ignored if a T joins the first to its date.
-    if date.contains("PM") and between.has("7pm") { continue }
     for row in rows_of([date] + between + [name], separator) {
       // Without quotes, this name is two of a comma's cells.
       is_cut = separator.has(',') and row.ends_with("Lee, Ann")
@@ -574,4 +572,79 @@ test "after several times, a name may still look like one" {
   expect reread("2026-03-04,9:30,10:30,PM briefing") == "2026-03-04 PM briefing\n"
   expect reread("2026-03-05,9:30,10:30,4:33") == "2026-03-05 4:33\n"
   expect reread("2026-03-06,9:30,Ann,10:30,flat") == "2026-03-06 Ann\n"
+}
+
+table Stamp   | text: Str {
+  date        | "2026-03-01"
+  midnight    | "2026-03-01 00:00:00"
+  joined_time | "2026-03-01T09:30Z"
+}
+
+// What a cell between the date and the name may hold.
+table Filler | text: Str {
+  empty      | ""
+  clock      | "10:30"
+  hour       | "7pm"
+  meridiem   | "8:15\u{202f}P.M."
+  zoned      | "23:59:60 +01:00"
+}
+
+data Cell { filler: Filler, padding: Padding, is_quoted: Bool }
+
+fn row_of(stamp: Stamp, is_quoted: Bool, between: [Cell], mark: Mark) -> Text {
+  var row: Text = if is_quoted { in_quotes(stamp.text) } else { stamp.text }
+  for cell in between {
+    text: Text = if cell.is_quoted { in_quotes(cell.filler.text) } else { cell.filler.text }
+    row.add("{mark.text}{cell.padding.text}{text}{cell.padding.text}")
+  }
+
+  row
+}
+
+test "no cells of times before a name change a mention's day or whose it is" (
+  stamp: Stamp,
+  is_quoted: Bool,
+  between: List<Cell>,
+  mark: Mark,
+  person: Person,
+  note: List<NotePart>,
+) {
+  name = person.written
+  expected = gather([Mention { day: 20_513, name }])
+  for cell in spellings(name) {
+    if cell == name and name.contains(mark.text) { continue }  // It would be two cells.
+    row = "{row_of(stamp, is_quoted, between, mark)}{mark.text}{cell}"
+    for line in [row, in_quotes(row), "{row}{mark.text}{note_of(note)}"] {
+      expect (line, parse(line)) == (line, expected)
+    }
+  }
+}
+
+test "if only empty cells follow the last time, it's the name" (
+  stamp: Stamp,
+  is_quoted: Bool,
+  between: List<Cell>,
+  mark: Mark,
+) {
+  expected = gather([Mention { day: 20_513, name: "4:33" }])
+  endings: List<List<Str>> = [["4:33"], ["4:33", ""], ["4:33", "", ""]]
+  for last in endings {
+    for ending in rows_of(last, mark.text) {
+      row = "{row_of(stamp, is_quoted, between, mark)}{mark.text}{ending}"
+      for line in [row, in_quotes(row)] { expect (line, parse(line)) == (line, expected) }
+    }
+  }
+}
+
+test "a later time stays in the name, unless it has a cell to itself" {
+  expect name_after_date("9:30 10:30 Ann") == "10:30 Ann"
+  expect name_after_date("9:30 10:30,Ann") == "10:30,Ann"
+  expect name_after_date("9:30,10:30 Ann,flat") == "10:30 Ann"
+  expect name_after_date("9:30;4:33, Cage;piano") == "4:33, Cage"
+  expect name_after_date(`9:30,"4:33" again,piano`) == `"4:33" again`
+}
+
+test "a time in its date's cell isn't the name of an empty quoted cell" {
+  line = each(`2026-03-01 9:30,""`, `"2026-03-01 9:30",""`, `2026-03-01T9:30,""`)
+  expect parse(line) fails BadLine { number: 1, mistake: :no_name }
 }
