@@ -13,9 +13,9 @@
 6. Coming back to a name after the log's last date seals its crack, unless that's after the `--year`, and never removes a stain.
 7. The key gives the true dates of each face's longest silence, of those that have a day in the story.
 8. A printed log reads back as the same mentions.
-9. A time in one of README.md's forms never changes a mention's day or whose it is. Only an unquoted name that begins like part of a time can be misread.
+9. A time in one of README.md's forms never changes a mention's day or whose it is, and nor does any number of cells that hold only a time before the name. Only an unquoted name that begins like part of a time can be misread, or one that's only a time and has a note.
 10. `--out` never replaces a file that holds anything but an SVG picture, which it knows by the opening `<svg`.
-11. Cells after a name's cell, and the invisible characters that README.md lists, never change a mention's day or whose it is.
+11. Cells after a name's cell, and the invisible characters that README.md lists, never change a mention's day or whose it is. The exception is a note after a name that's only a time.
 12. One name's settings never change the dates of another face's cracks.
 13. The printed story and the poster always agree.
 14. A hidden name has no face, month or coats, and appears nowhere in the SVG. Its mentions still count for the story's first and last dates.
@@ -53,14 +53,15 @@
 - A name's cell inside a quoted row ends with the row's quotes, so `"2026-03-01;Ann",12` is Ann.
 - A time that a `T` joins to its date is never the name, so `2026-03-01T09:30 PM` is refused. A no-break space ends a time, as any space does.
 - A zone counts only in capitals, and a bare hour may have a leading zero, as in `07pm`.
-- A date with a `T` and a time may be followed by a second time, such as a spreadsheet's own column. That's ignored too, so a name such as "7pm club" needs its quotes there as well.
+- The first time after the date needn't have a cell to itself, and one that a `T` joins to the date doesn't count as that first. So `2026-03-01T9:30,7pm club` is "club", but `2026-03-01,9:30,7pm club` is "7pm club".
+- A later time is passed over only if a mark comes before it, and that same mark ends it. So `2026-03-01 9:30 10:30 Ann` is "10:30 Ann", and `2026-03-01;9:30;4:33, Cage` is "4:33, Cage".
 - Faces are in the order of their first mentions under any spelling, and on one day in the order of the spellings that they show. A long name is cut short in print, and given in full when you point at its face. A name or title with wide letters is set smaller, to fit its place.
 - Every mention counts as a coat, even twice in a day. Only the top 28 show their thumbprints, and the rim gains a layer each time the coats double, up to 8.
 - The same log, options and seed always make the same poster. The default seed is 1.
 - A line ends at LF, CR LF, CR alone or any of Unicode's other line breaks, even inside quotes.
 - One bad line refuses the whole log, since skipping it could invent a silence.
 - A note in a log can't hold a line break, or bytes that aren't UTF-8. The log is refused by that line's number, unless the note's next line reads as a mention or a comment.
-- A cell that holds only a time isn't the name if a note follows, so `2026-03-01,7pm,flat` is "flat", though `2026-03-01,7pm,` is "7pm". An empty name with a note after it likewise gives the note.
+- An empty name with a note after it gives the note, so `2026-03-01,,flat` is "flat".
 - A mark before a time doesn't count for a name after it, so `2026-03-01,9:30 Ann,flat` is "Ann,flat".
 - The cast is read before the log, so its mistakes are reported first. It may be empty, but can't be `-`. A line of it that isn't UTF-8 is a bad line.
 - Any spaces may follow a cast's word, and a run of them inside a name is one space. An `also` that matches its own `name` is a spelling that's already used.

@@ -14,9 +14,9 @@ Open the poster in a browser, or anything else that draws SVG filters. In a brow
 
 `--out` (`-o`) replaces a file only if that's empty or begins with `<svg`, so a slip can't destroy your log. It leaves alone any other file, or one that it can't read, even through a link. That goes for `--print-log` and `--print-story` too, so remove an old printed log or story before you save another in its place.
 
-A log has one mention on each line, in any order: a date such as `2026-03-04`, then a space, tab, comma or semicolon, and then the name. A time after the date is ignored, as are blank lines, lines that begin with `#` and a heading such as `date,name`. So a CSV file works, even with more columns after the name.
+A log has one mention on each line, in any order: a date such as `2026-03-04`, then a space, tab, comma or semicolon, and then the name. Times before the name are ignored, as are blank lines, lines that begin with `#` and a heading such as `date,name`. So a CSV file works, even with more columns after the name.
 
-If a comma, semicolon or tab comes just before the name, spaces apart, the name is one cell. It ends at the next of that same mark, or at its closing quote if it's a quoted cell, and the cells after it are ignored. Of several marks before a name, the last counts. With only spaces before it, a name is the whole rest of the line. Empty cells before the name are skipped.
+If a comma, semicolon or tab comes just before the name, spaces apart, the name is one cell. It ends at the next of that same mark, or at its closing quote if it's a quoted cell, and the cells after it are ignored. Of several marks before a name, the last counts. With only spaces before it, a name is the whole rest of the line. Cells before the name are skipped if they're empty or hold only a time, however many there are.
 
 | Line | Name |
 |-|-|
@@ -25,13 +25,14 @@ If a comma, semicolon or tab comes just before the name, spaces apart, the name 
 | `2026-04-03;Lee, Ann;12` | Lee, Ann |
 | `2026-04-04,"Lee, Ann",12` | Lee, Ann |
 | `2026-04-05,Lee, Ann` | Lee |
+| `2026-04-06,9:30,10:30,Ann` | Ann |
 
 A time can have these forms, and the date stays as written whatever the zone:
 - A clock time, such as `9:30`, `09:30:15.5Z` or `09:30-08:00`. A `T` may join it to the date.
 - A clock time or an hour from 1 to 12, and then `am`, `pm`, `a.m.` or `p.m.` in any case, such as `7pm` or `9:30 P.M.`. Any spaces may come between, even no-break and narrow ones.
 - Either of those, then a space and one zone: `Z`, `UTC`, `GMT`, or a sign and four digits, such as `+0100` or `-08:00`. Other zones can't be told from a name and stay in it, so `09:30 CET Ann` is "CET Ann".
 
-An `am`, `pm` or zone must end its word, so `9:30 Amy` is Amy. A comma, semicolon or tab ends the time, so `9:30,PM briefing` is "PM briefing". The time may be quoted as a spreadsheet's cell, alone or with its date, and a time with nothing after it is the name. Put quotes around a name that begins like part of a time, such as `"7pm club"`, to keep it whole. `--print-log` shows how a log was read.
+An `am`, `pm` or zone must end its word, so `9:30 Amy` is Amy. A comma, semicolon or tab ends the time, so `9:30,PM briefing` is "PM briefing". The time may be quoted as a spreadsheet's cell, alone or with its date. If only empty cells follow the last time, it's the name. So a name that's only a time can't have a note after it, even in quotes: `2026-04-07,9:30,4:33,Cage` is Cage. Put quotes around a name that begins like part of a time, such as `"7pm club"`, to keep it whole. `--print-log` shows how a log was read.
 
 These invisible characters are dropped wherever they are in a log: U+00AD, U+200B, U+200E, U+200F, U+202A to U+202E, U+2060, U+2066 to U+2069 and U+FEFF. All others are kept, such as the joiners that spelling and emoji need.
 
@@ -135,7 +136,7 @@ It's also proved that the program writes to no file but through `--out`, and onl
 The proofs rely on Stet's library for the calendar, and for which spellings are one name. They don't say that the program never panics.
 
 **Only tested:**
-- Reading the log's text and printing it back. Combinations of the time forms are tried in each layout of a line, as are line endings and ways of quoting cells. Generated notes are tried in the cells after a name, and each invisible character at every place in a log. Awkward names are printed and read back.
+- Reading the log's text and printing it back. Combinations of the time forms are tried in each layout of a line, as are line endings and ways of quoting cells. Generated runs of times are tried in the cells before a name, notes in those after it, and each invisible character at every place in a log. Awkward names are printed and read back.
 - Reading the cast, refusing a spelling or colour that's used twice, finding each name's spelling and settings, `--only` and the warnings.
 - The order of the faces, and that later mentions keep it. Which of the other colours each name gets, and the colour of an open eye.
 - Reading the options and passing them to the proved code, the exit codes, saving, and which files `--out` may replace.

@@ -10,7 +10,7 @@ pub const quote_end = '\n'
 
 pub fn is_separator(char: Char) -> Bool { char.is_space() or char is ',' | ';' }
 
-fn trim_separators(text: Str) -> Str { unicode.split_prefix_where(text, is_separator).1 }
+pub fn trim_separators(text: Str) -> Str { unicode.split_prefix_where(text, is_separator).1 }
 
 // Returns what follows a run of separators. The end of the line counts as one.
 pub fn skip_separators(text: Str) -> Str? {
@@ -50,16 +50,25 @@ pub fn open_first(line: Str) -> Text {
 // Reads the value that begins at `start` in an opened row. After a mark, that's one cell. After
 // spaces alone, it's all the rest of the row.
 pub fn read_at(row: Str, start: Size) -> Text {
-  gap = unicode.split_suffix_where(row[..start], is_separator).1
   rest = row[start..]
-  if gap.bytes.last_where(byte => marks.has(byte)) is some(mark) {
-    return first_cell(rest.cut(quote_end).0, mark)
-  }
-
+  if mark_before(row, start) is some(mark) { return first_cell(rest.cut(quote_end).0, mark) }
   if not rest.has(quote_end) { return unquote(rest) }
 
   // It began inside the first cell's quotes, and runs on past them.
   unquote(rest.split(quote_end).map(trim_separators).join(" "))
+}
+
+// Whether this part of an opened row has a cell to itself, spaces apart.
+pub fn is_whole(row: Str, start: Size, end: Size) -> Bool {
+  mark = mark_before(row, start) else return false
+  rest = row[end..]
+  unicode.trim(rest[..rest.find_or_end(mark)].cut(quote_end).0).is_empty()
+}
+
+// Of several marks before a value, the last is the one that ends its cell.
+fn mark_before(row: Str, start: Size) -> u8? {
+  gap = unicode.split_suffix_where(row[..start], is_separator).1
+  gap.bytes.last_where(byte => marks.has(byte))
 }
 
 // Reads up to the first `mark`, or the first one after the closing quote of a quoted cell. Quotes

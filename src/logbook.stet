@@ -43,18 +43,30 @@ fn is_heading(line: Str) -> Bool { first_field(line).0.equals_no_case_ascii("dat
 
 fn parse_mention(line: Str) -> Mention {
   (date, after_date) = split_date(line) else fail Mistake.bad_date
-  rest = cells.skip_empty(after_date)
-
-  // A time with nothing after it is the name.
-  name_onward = if time_of_day.skip_cell(rest) is some(after) and not after.is_empty() {
-    cells.skip_empty(after)
-  } else {
-    rest
-  }
-
+  name_onward = skip_times(line, after_date)
   name = unicode.words(cells.read_at(line, line.size - name_onward.size)).join(" ")
   if name.is_empty() { fail Mistake.no_name }
   Mention { day: date.day_number(), name }
+}
+
+// Passes over the times and the empty cells between a line's date and its name.
+fn skip_times(line: Str, after_date: Str) -> Str {
+  var rest = cells.skip_empty(after_date), is_first = true
+  while time_of_day.skip_cell(rest) is some(after) {
+    next = cells.skip_empty(after)
+    is_before_name = if cells.is_whole(line, line.size - rest.size, line.size - after.size) {
+      not next.is_empty()
+    } else {
+      // Only the first time may share its cell, as in `9:30 Ann`. A later one begins the name.
+      is_first and not cells.trim_separators(after).is_empty()
+    }
+
+    if not is_before_name { break }
+    rest = next
+    is_first = false
+  }
+
+  rest
 }
 
 // Splits a line at its first run of separators.

@@ -12,12 +12,15 @@ const zone_names: List<Text> = ["Z", "UTC", "GMT"]
 // Skips a time that has no quotes, and the separators after it.
 pub fn skip(text: Str) -> Str? { cells.skip_separators(try skip_parts(text)) }
 
-// Skips a time that stands apart, and the separators after it. If it's quoted, it has to fill the
-// quotes, or else they hold a name, such as "7pm club" or "10:15"" single".
+// Skips a time that stands apart, but not the separators after it. If it's quoted, it has to fill
+// the quotes, or else they hold a name, such as "7pm club" or "10:15"" single".
 pub fn skip_cell(text: Str) -> Str? {
-  cell = trim_spaces(text)
-  (inside, rest) = cells.split_quoted(cell) else return skip(cell)
-  if skip_parts(inside) == "" { cells.skip_separators(rest) } else { none }
+  if cells.split_quoted(text) is some((inside, after)) {
+    return if skip_parts(inside) == "" { after } else { none }
+  }
+
+  rest = try skip_parts(text)
+  if cells.skip_separators(rest) is none { none } else { rest }
 }
 
 // Skips a clock time or a bare hour, then am or pm, which a bare hour needs, and then any zone.

@@ -18,6 +18,11 @@ assert poster((at // 100, at % 20) for at in range(500_000)) == (20, 0, 165)
 assert poster((at, at) for at in range(1000)) == (1000, 986, 33)
 assert poster([(0, 0)] + [(day, 1) for day in range(0, 3_652_059, 200)]) == (2, 18_261, 18_261)
 
+# One row with half a million times before its name.
+row = "2026-03-01" + ',9:30,"7 pm",' * 250_000 + "Ann"
+printed = subprocess.run([os.environ["PROGRAM"], "-", "--print-log"], input=row.encode(), stdout=subprocess.PIPE, check=True)
+assert printed.stdout == b"2026-03-01 Ann\n"
+
 # One year of half a million mentions, and the calendar's last, which one silence has run into.
 assert poster(((at // 100, at % 20) for at in range(500_000)), "--year", "0007") == (20, 0, 12)
 assert poster([(0, 0), (1, 1), (3_652_058, 0)], "--year", "9999") == (1, 1, 1)
