@@ -706,3 +706,13 @@ test "a song with a start and an end time has one sleeping face" with scenarios 
     expect run_command("- --print-story", input: log) == CommandResult { stdout }
   })
 }
+
+test "a second cast is refused, so it can't show who the first one hid" with scenarios {
+  with_tool(() => {
+    write_file("private", "name Plumber\n  hidden\n")
+    write_file("family", "name Ann\n  silence 30\n")
+    log = "2026-03-01 Plumber\n2026-03-03 Ann\n"
+    expect run_command("- --print-story --cast private --cast family", input: log)
+      == refusal(2, "--cast was given twice (see --help)")
+  })
+}
