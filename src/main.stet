@@ -167,7 +167,7 @@ fn run(options: Options) {
 }
 
 fn main() -> u8 {
-  options = cli.read<Options>("silence") catch e { return cli.report(e) }
+  options = cli.read<Options>("silence", reject_repeats: true) catch e { return cli.report(e) }
   run(options) catch failure {
     return io.report(failure.exit_code, "silence: {system.unquoted_line(failure.message)}")
   }
