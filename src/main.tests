@@ -755,3 +755,50 @@ test "an option that takes no value may be repeated" with scenarios {
     }
   })
 }
+
+test "a curly apostrophe or an emoji's selector doesn't split a friend" with scenarios {
+  with_tool(() => {
+    log = """
+      2026-03-01 O'Neil
+      2026-03-02 Mum ❤\u{fe0f}
+      2026-03-11 O’Neil
+      2026-03-12 Mum ❤
+      2026-03-13 ONeil
+      2026-03-20 mum ❤\u{fe0e}
+      2026-03-21 O'Neil
+      """
+    stdout = """
+      story 2026-03-01 to 2026-03-21
+      name O'Neil
+        asleep, coats 3, silence 14
+      name Mum ❤\u{fe0f}
+        asleep, coats 3, silence 14
+      name ONeil
+        asleep, coats 1, silence 14
+      bath 2026-03 O'Neil
+
+      """
+    expect run_command("- --print-story", input: log) == CommandResult { stdout }
+  })
+}
+
+test "a cast finds a name whichever apostrophe it has" with scenarios {
+  with_tool(() => {
+    cast_text = "name O'Neil\n  hidden\nname Gran’s garden\n  silence 30\n"
+    log = """
+      2026-03-01 O’Neil
+      2026-03-02 Gran's garden
+      2026-03-03 o‘neil
+      2026-03-04 O'Neil
+      2026-03-20 GRAN‘S GARDEN
+      """
+    stdout = """
+      story 2026-03-01 to 2026-03-20
+      name Gran’s garden
+        asleep, coats 2, silence 30
+      bath 2026-03 Gran’s garden
+
+      """
+    expect run_with_cast("--print-story", cast_text, log) == CommandResult { stdout }
+  })
+}
