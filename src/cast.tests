@@ -1,3 +1,5 @@
+import ./lineup
+
 test "settings belong to the name above them" {
   source = """
     name Gran
@@ -116,4 +118,73 @@ test "it's as if the log had always used the cast's spellings" (
   for name in ["GRAN", "bo"] {
     expect cast.unmentioned(log).has(name) == shown.all(mention => mention.name != name)
   }
+}
+
+// No run of these spells the same as another, and the last two are only like an apostrophe.
+table Letter | written: Str {
+  plain      | "O"
+  accented   | "e\u{308}"
+  word_break | "n N"
+  apostrophe | "'"
+  heart      | "❤"
+  backtick   | "`"
+  modifier   | "\u{2bc}"
+}
+
+// What a keyboard may do to one character of a name.
+table Habit | apostrophe: Str | selector: Str {
+  straight  | "'"             | ""
+  opening   | "‘"             | ""
+  closing   | "’"             | ""
+  as_text   | "'"             | "\u{fe0e}"
+  as_emoji  | "’"             | "\u{fe0f}"
+  both      | "‘"             | "\u{fe0f}\u{fe0e}"
+}
+
+fn typed(letters: [Letter], habits: [Habit]) -> Text {
+  var name = ""
+  for at, char in "A{letters.map(letter => letter.written).join("")}".char_list() {
+    habit = habits.get(at) else :straight
+    name.add("{char}{habit.selector}".replace("'", habit.apostrophe))
+  }
+
+  name
+}
+
+test "apostrophes and selectors never give a name two faces, or let a hidden one show" (
+  letters: List<Letter>,
+  habits: List<Habit>,
+  other_habits: List<Habit>,
+) {
+  one = typed(letters, habits)
+  other = typed(letters, other_habits)
+  log = logbook.parse("1970-01-02 {other}\n1970-01-01 {one}")
+  expect log.subjects == [Subject { name: one, days: [0, 1] }]
+
+  cast = parse("name {other}")
+  expect cast.respell(log).subjects == [Subject { name: other, days: [0, 1] }]
+  expect cast.unmentioned(log) == []
+  for naming in ["name {other}", "name Bo\nalso {other}"] {
+    expect lineup.Lineup(log, parse("{naming}\nhidden")) fails lineup.NoFaces {}
+  }
+
+  for word in ["name", "also"] {
+    expect parse("name {one}\n{word} {other}") fails BadLine { number: 2, mistake: :used_spelling }
+  }
+}
+
+test "names that differ in anything else stay apart" (
+  letters: List<Letter>,
+  habits: List<Habit>,
+  extra: Letter,
+  other_extra: Letter,
+) {
+  names = [letters, letters + [extra], letters + [other_extra]].map(each => typed(each, habits))
+  log = logbook.parse(names.map(name => "1970-01-01 {name}\n").join(""))
+  expect log.subjects.size == if extra == other_extra { 2 } else { 3 }
+}
+
+test "a selector that stands alone adds no space to a name" {
+  name = each("Aunt \u{fe0f} Jo", "\u{fe0e} Aunt Jo", "Aunt Jo \u{fe0f}")
+  expect parse("name {name}").spelling_of("aunt jo") == name
 }
