@@ -24,6 +24,7 @@
 17. Without a cast, nothing about casts shows on the poster or changes it.
 18. A month is won by the same name, with `--year` or without it.
 19. A log that lies within one year gives the same poster, with that `--year` or without it.
+20. Curly apostrophes and the selectors U+FE0E and U+FE0F never give one name two faces, or let a hidden name show.
 
 ## Other rules
 - A long silence is 14 days without a mention, and `--silence` changes that for every name that has no `silence` in the cast.
@@ -47,7 +48,7 @@
 - A poster has one scale, set by its longest crack, or by 12 times `--silence` if that's more. So lengths can't be compared between posters.
 - Of equally long silences, the key gives the latest.
 - An open eye has the colour of the dye that holds most days of the face's worst fracture, or the face's own colour if that has no stain. Of dyes that hold equally many, it has the earliest.
-- Names that differ only in case or spacing are one name, spelled as in the cast, or else as on its first day.
+- A face's shape goes by the seed and the spelling that it shows, apart from case. So a cast that curls a name's apostrophe remodels its face.
 - Quotes count only where they make a whole cell, with any quote inside it doubled. Any others stay in the name, as in `"Help" and "Yesterday"`, and a date with an unpaired one is refused. Empty cells before the name are skipped, and a whole row may be quoted as one cell.
 - After a mark, a name is a quoted cell only if that same mark or the line's end follows its closing quote, spaces apart. So `2026-03-01,"Tea"; toast,burnt` is `"Tea"; toast`.
 - A name's cell inside a quoted row ends with the row's quotes, so `"2026-03-01;Ann",12` is Ann.

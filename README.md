@@ -36,6 +36,8 @@ An `am`, `pm` or zone must end its word, so `9:30 Amy` is Amy. A comma, semicolo
 
 These invisible characters are dropped wherever they are in a log: U+00AD, U+200B, U+200E, U+200F, U+202A to U+202E, U+2060, U+2066 to U+2069 and U+FEFF. All others are kept, such as the joiners that spelling and emoji need.
 
+Spellings are one name if they differ only in case, in spacing, in having `‘` or `’` for `'`, or in the selectors U+FE0E and U+FE0F that may follow an emoji. So `O’Neil` is `O'Neil`, but `ONeil` isn't. A name is spelled as in the cast, or else as on its first day.
+
 These can still make a second face, without warning:
 - A `#` after a name doesn't begin a comment, so `Ann # birthday` isn't Ann.
 - A time in another form is read as a name, or part of one, as in `9.30 Ann` and `09:30 CEST Ann`. In a column of its own, as in `2026-03-01,9.30,Ann`, it's the whole name.
@@ -133,10 +135,11 @@ These rules share one gap, in the step that applies the cast's spellings. It's o
 
 It's also proved that the program writes to no file but through `--out`, and only after its check of that path has passed. The check itself is only tested, and can't see a file that another program puts there during the save.
 
-The proofs rely on Stet's library for the calendar, and for which spellings are one name. They don't say that the program never panics.
+The proofs rely on Stet's library for the calendar. They don't say which spellings are one name, or that the program never panics.
 
 **Only tested:**
 - Reading the log's text and printing it back. Combinations of the time forms are tried in each layout of a line, as are line endings and ways of quoting cells. Generated runs of times are tried in the cells before a name, notes in those after it, and each invisible character at every place in a log. Awkward names are printed and read back.
+- Which spellings are one name. Generated names are typed with each apostrophe and selector, in a log and in a cast.
 - Reading the cast, refusing a spelling or colour that's used twice, finding each name's spelling and settings, `--only` and the warnings.
 - The order of the faces, and that later mentions keep it. Which of the other colours each name gets, and the colour of an open eye.
 - Reading the options and passing them to the proved code, the exit codes, saving, and which files `--out` may replace.

@@ -4,10 +4,11 @@
 //       also Grandma
 //       silence 35
 import colors { Color }
-import unicode { name_key }
+import unicode
 import ./cracks { Days }
 import ./lines
 import ./logbook { Logbook, Mention, Subject }
+import ./names { name_key }
 
 pub data Settings {
   patience: Days? = none,

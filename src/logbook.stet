@@ -1,8 +1,9 @@
 // Reads a dated log, which has a line such as `2026-03-04 Ann` for each mention.
 import time { Date, DayNumber }
-import unicode { name_key }
+import unicode
 import ./cells
 import ./lines
+import ./names { name_key }
 import ./time_of_day
 
 // Everything that the log says about one name. A day is listed once for each mention.
@@ -84,7 +85,7 @@ fn split_date(line: Str) -> (Date, Str)? {
   (date, try time_of_day.skip(line[at + 1..]))
 }
 
-// Groups mentions by name, whatever their case. A name is spelled as it was on its first day.
+// Groups mentions by name, however that's typed. A name is spelled as it was on its first day.
 pub fn gather(take mentions: List<Mention>) -> Logbook {
   claim fails == (old mentions).is_empty()
 

@@ -24,7 +24,8 @@ pub data Mask {
   lean: F64,  // In degrees.
 }
 
-// A name always gets the same face from one seed, whatever else is in the log.
+// A spelling always gets the same face from one seed, whatever else is in the log. Going by
+// names.name_key would remodel the faces of old posters that have a curly apostrophe or an emoji.
 pub fn generator(name: Str, seed: Int) -> Rng {
   random.stream(fnv.hash_64(unicode.name_key(name)), seed)
 }

@@ -1,0 +1,22 @@
+// Decides which spellings are one name.
+import unicode
+
+// Two spellings are one name if they have the same key. Case doesn't count, nor how an accent or
+// an apostrophe was typed, nor whether a symbol asks to be drawn as an emoji.
+pub fn name_key(name: Str) -> Text { unicode.name_key(plain(name)) }
+
+// Straightens apostrophes and drops selectors, with any space that one leaves doubled.
+fn plain(name: Str) -> Text {
+  if name.is_ascii() { return name }
+  var straight = ""
+  for char in name.chars {
+    match char {
+      '\u{2018}' | '\u{2019}' => straight.push('\'')
+      '\u{fe0e}' | '\u{fe0f}' => {}
+      ' ' if straight.ends_with(" ") => {}
+      else => straight.push_char(char)
+    }
+  }
+
+  straight
+}
