@@ -802,3 +802,20 @@ test "a cast finds a name whichever apostrophe it has" with scenarios {
     expect run_with_cast("--print-story", cast_text, log) == CommandResult { stdout }
   })
 }
+
+test "two songs with a long beginning in common can be told apart on paper" with scenarios {
+  with_tool(() => {
+    log = """
+      2026-03-01 Bach, Well-Tempered Clavier, Prelude in C
+      2026-03-02 Bach, Well-Tempered Clavier, Prelude in D
+      2026-04-20 Bach, Well-Tempered Clavier, Prelude in D
+      2026-04-21 Clair de lune
+      """
+    expect run_command("- -o songs.svg", input: log) == CommandResult {}
+    svg = read_file("songs.svg") else ""
+
+    // Each is printed once under its face, and once in the key.
+    expect svg.count("Prelude in C</text>") == 2 and svg.count("Prelude in D</text>") == 2
+    expect svg.count(">Bach, Well-Tempered Cla…</text>") == 1  // This is in the row of baths.
+  })
+}
