@@ -1,5 +1,6 @@
 #!/usr/bin/env python3
-"""Sets a poster's lettering in Liberation Serif, and checks that all of it has room."""
+"""Sets a poster's lettering in Liberation Serif. Checks that all of it has room, and that it tells
+the faces apart."""
 import os
 import random
 import re
@@ -10,6 +11,7 @@ from itertools import combinations
 
 SVG = "{http://www.w3.org/2000/svg}"
 HEM = 59
+COLUMNS = (26, 34)  # Under a face, and in the key.
 
 # Hundredths of the font's size, as Chromium measures the upright face. Its italic is much the same.
 LETTERS = {
@@ -61,6 +63,39 @@ def check(names, title, months, *options):
         is_apart = one.right < other.left or other.right < one.left or one.bottom < other.top or other.bottom < one.top
         assert is_apart, f"{one.text} runs into {other.text}"
 
+    faces, entries = (poster.findall(f".//{SVG}g[@class='{kind}']") for kind in ("face", "entry"))
+    under_faces, in_key = ([group.find(SVG + "text").text for group in groups] for groups in (faces, entries))
+    for printed in under_faces, in_key:
+        assert len(set(printed)) == len(faces), f"two faces are both {max(printed, key=printed.count)}"
+    return {face.find(SVG + "title").text: labels for face, *labels in zip(faces, under_faces, in_key)}
+
+
+def check_cuts(names):
+    """For names whose letters take one column each. Returns what's printed for each, in both places."""
+    printed = check(names, "Songs", 1)
+    for name, labels in printed.items():
+        number, key_number = (added_number(name, label) for label in labels)
+        assert number == key_number, labels
+        clashes = [sum(cut(other, columns) == cut(name, columns) for other in printed) > 1 for columns in COLUMNS]
+        assert any(clashes) or not number, labels
+        for label, columns, clash in zip(labels, COLUMNS, clashes):
+            assert len(label) <= columns, label
+            assert clash or number or label == cut(name, columns), label
+
+            # It begins as the name does, and the rest is from the name too.
+            pieces = label.removesuffix(number).split("…")
+            assert pieces[0] and re.fullmatch(".+".join(map(re.escape, pieces)), name), label
+    return printed
+
+
+def added_number(name, label):
+    ending = re.search(r"( \([0-9]+\))?$", label).group()
+    return "" if name.endswith(ending) and not label.endswith(ending * 2) else ending
+
+
+def cut(name, columns):
+    return name if len(name) <= columns else name[: columns - 1] + "…"
+
 
 check(["Ann"], "EVERYTHING I STOPPED DOING WHEN WE MOVED HOUSE", 1)
 check(["MONDAY MORNING MANAGEMENT MEETING", "WEDNESDAY MORNING SWIMMING CLUB"], "Calls", 12)
@@ -83,3 +118,23 @@ for count in (2, 4, 11, 40):
         cast.write(f"name {names[0]}\n")
         cast.writelines(f"name {name}\nundyed\nsilence 3652425\n" for name in names[1:])
     check(names, "Calls", 12, "--cast", "cast", "--only", "--silence", "3652424")
+
+# Names that differ at just one place, wherever that is, each show that place and need no number.
+for filler in ("Bach, Well-Tempered Clavier, prelude and fugue no. 1, slowly, left hand alone", "W" * 70):
+    for at in range(len(filler)):
+        for rest in ("", filler[at:]):
+            printed = check_cuts([filler[:at] + mark + rest for mark in "#%&"])
+            for mark in "#%&":
+                [labels] = [labels for name, labels in printed.items() if mark in name]
+                assert all(mark in label and "(" not in label for label in labels), labels
+
+# Names that differ at several places, or only in length. Then what was printed for them is added to
+# the log, as other names that have to be told apart too.
+for _ in range(150):
+    choices = [rng.sample(["", "A", "in C", "in D", "Book 2,", "WWWWWWWWWWWW", "Well-Tempered Clavier, slowly,"], rng.choice([1, 1, 2])) for _ in range(6)]
+    names = [" ".join(f"Bach {' '.join(map(rng.choice, choices))}".split()) for _ in range(rng.choice([2, 5, 25]))]
+    printed = check_cuts(names)
+    check_cuts(names + [rng.choice(labels) for labels in printed.values()])
+
+check_cuts(["W" * length for length in range(20, 140)])
+check(["友" * 30 + ending for ending in ("", "友", "達", "🎻", "達" + "友" * 30)], "Songs", 1)
