@@ -25,6 +25,7 @@
 18. A month is won by the same name, with `--year` or without it.
 19. A log that lies within one year gives the same poster, with that `--year` or without it.
 20. Curly apostrophes and the selectors U+FE0E and U+FE0F never give one name two faces, or let a hidden name show.
+21. No two faces have the same printed name, under them or in the key.
 
 ## Other rules
 - A long silence is 14 days without a mention, and `--silence` changes that for every name that has no `silence` in the cast.
@@ -57,6 +58,9 @@
 - The first time after the date needn't have a cell to itself, and one that a `T` joins to the date doesn't count as that first. So `2026-03-01T9:30,7pm club` is "club", but `2026-03-01,9:30,7pm club` is "7pm club".
 - A later time is passed over only if a mark comes before it, and that same mark ends it. So `2026-03-01 9:30 10:30 Ann` is "10:30 Ann", and `2026-03-01;9:30;4:33, Cage` is "4:33, Cage".
 - Faces are in the order of their first mentions under any spelling, and on one day in the order of the spellings that they show. A long name is cut short in print, and given in full when you point at its face. A name or title with wide letters is set smaller, to fit its place.
+- A name is cut anew only in the place where it would print alike. The part that it shows is where it first differs, other than in case, from the name that's most like it.
+- Numbers run through the whole poster in the faces' order, passing over any that would give a name that's already printed. They can change as the log grows.
+- Names print alike if they differ only in their apostrophes, or in characters that don't show, such as a joiner after a Latin letter. So even short ones can be numbered. Letters that only resemble each other, such as Latin and Cyrillic A, count as different.
 - Every mention counts as a coat, even twice in a day. Only the top 28 show their thumbprints, and the rim gains a layer each time the coats double, up to 8.
 - The same log, options and seed always make the same poster. The default seed is 1.
 - A line ends at LF, CR LF, CR alone or any of Unicode's other line breaks, even inside quotes.

@@ -101,6 +101,7 @@ The keeper's year depends on `--seed`, and `--print-log` shows which it is.
 - A crack grows from the rim as the silence goes on, and each month's bath dyes the stretch that it finds bare. So its colours are a calendar, from the root to the tips.
 - Open cracks are sharp. Sealed ones show softly through the later wax.
 - The dots around a face are its own colour. The row of points below shows who coloured each month, and the key dates each face's longest silence.
+- A long name is cut short. If two would then print alike, each keeps its beginning and a part that differs, as in "Bach, Well-Te…Prelude in C". Any that are still alike get a number, such as "(2)", which is the same under the face and in the key. The row of baths always cuts a name at its end.
 
 ## How sure it is
 **Proved,** of the facts that a poster is drawn from. Reading your files and options, looking names up in the cast, and the drawing itself are only tested.
@@ -143,7 +144,7 @@ The proofs rely on Stet's library for the calendar. They don't say which spellin
 - Reading the cast, refusing a spelling or colour that's used twice, finding each name's spelling and settings, `--only` and the warnings.
 - The order of the faces, and that later mentions keep it. Which of the other colours each name gets, and the colour of an open eye.
 - Reading the options and passing them to the proved code, the exit codes, saving, and which files `--out` may replace.
-- All of the drawing. test/measure.py reads finished posters and compares them with a day-by-day model, with no cast and with generated ones, for the whole log and for each year. It checks that longer gaps are drawn longer, where each stain ends along its crack, and that cracks lie on their own faces and above the wax. It also checks who won each month, the calendar, the heading, the captions and the key, that no hidden name is written, and that the printed story agrees with the poster. test/lettering.py checks that titles and names have room, in Liberation Serif alone.
+- All of the drawing. test/measure.py reads finished posters and compares them with a day-by-day model, with no cast and with generated ones, for the whole log and for each year. It checks that longer gaps are drawn longer, where each stain ends along its crack, and that cracks lie on their own faces and above the wax. It also checks who won each month, the calendar, the heading, the captions and the key, that no hidden name is written, and that the printed story agrees with the poster. test/lettering.py checks that titles and names have room, in Liberation Serif alone. It also checks that the printed names tell the faces apart, and that their numbers agree.
 
 How the poster looks was judged by eye, in Chromium alone.
 

@@ -4,6 +4,7 @@ import ./batik { Batik, Face }
 import ./crackle
 import ./drawing { Point, at, number, pair }
 import ./expression
+import ./labels { FaceLabel }
 import ./lettering
 import ./mask { Mask, uniform }
 import ./wax
@@ -49,12 +50,12 @@ fn centers(rows: [Size]) -> List<Point> {
   points
 }
 
-pub fn draw(batik: Batik, width: F64, seed: Int) -> Html {
+pub fn draw(batik: Batik, names: [FaceLabel], width: F64, seed: Int) -> Html {
   rows = row_sizes(batik.faces.size)
   var portraits = List<Html>()
   for id, center in centers(rows) {
     portraits.push("""
-      <g class="face" transform="translate({pair(center)})">{portrait(batik, id, seed)}</g>
+      <g class="face" transform="translate({pair(center)})">{portrait(batik, id, names[id].under_face, seed)}</g>
 
       """)
   }
@@ -66,11 +67,11 @@ pub fn draw(batik: Batik, width: F64, seed: Int) -> Html {
     """
 }
 
-fn portrait(batik: Batik, id: Size, seed: Int) -> Html {
+fn portrait(batik: Batik, id: Size, printed_name: Str, seed: Int) -> Html {
   face = batik.faces[id]
   var rng = mask.generator(face.name, seed)
   shape = Mask(edit rng)
-  name = lettering.fit(face.name, columns: 26, size: 25, room: cell_width - 12.0)
+  name = lettering.set(printed_name, size: 25, room: cell_width - 12.0)
   """
     <title>{face.name}</title>
     <g transform="rotate({number(shape.lean)})">

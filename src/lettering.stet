@@ -3,10 +3,17 @@ import unicode
 
 pub type Label { pub readonly text: Text, pub readonly size: F64 }
 
-// Puts text on one line, and cuts it to a number of columns. It's set in `size`, or smaller if it
-// would then be wider than `room`.
 pub fn fit(text: Str, columns: Int, size: F64, room: F64) -> Label {
-  line = unicode.truncate(unicode.words(text).join(" "), columns)
+  set(cut(text, columns), size, room)
+}
+
+// Puts text on one line, and cuts it to a number of columns.
+pub fn cut(text: Str, columns: Int) -> Text {
+  unicode.truncate(unicode.words(text).join(" "), columns)
+}
+
+// Sets a line in `size`, or smaller if it would then be wider than `room`.
+pub fn set(line: Str, size: F64, room: F64) -> Label {
   ems = unicode.graphemes(line).map(letter => width_in_ems(letter)).sum()
   Label { text: line, size: if ems * size > room { room / ems } else { size } }
 }

@@ -6,7 +6,7 @@ import unicode
 pub fn name_key(name: Str) -> Text { unicode.name_key(plain(name)) }
 
 // Straightens apostrophes and drops selectors, with any space that one leaves doubled.
-fn plain(name: Str) -> Text {
+pub fn plain(name: Str) -> Text {
   if name.is_ascii() { return name }
   var straight = ""
   for char in name.chars {
