@@ -819,3 +819,13 @@ test "two songs with a long beginning in common can be told apart on paper" with
     expect svg.count(">Bach, Well-Tempered Cla…</text>") == 1  // This is in the row of baths.
   })
 }
+
+const no_log = "silence: no log was named, so the keeper's is used (- reads standard input)\n"
+
+test "piping a log in without its - gets a word of warning" with scenarios {
+  with_tool(() => {
+    expect run_command("-o calls.svg", input: "2026-03-01 Ann\n2026-03-08 Bo\n")
+      == CommandResult { stderr: no_log }
+    expect read_file("calls.svg") == run_command("").stdout
+  })
+}
