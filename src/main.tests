@@ -16,6 +16,13 @@ fn refusal(exit_code: u8, message: Str) -> CommandResult {
   CommandResult { exit_code, stderr: "silence: {message}\n" }
 }
 
+const no_log = "silence: no log was named, so the keeper's is used (- reads standard input)\n"
+
+// What a run would give if its log were the keeper's, and it named none.
+fn as_keeper(named: CommandResult) -> CommandResult {
+  CommandResult { ..named, stderr: no_log + named.stderr }
+}
+
 test "a log makes one poster, from a file or a pipe, printed or saved" with scenarios {
   with_tool(() => {
     printed = run_command("calls")
@@ -40,7 +47,7 @@ test "with no log, it draws the keeper's year, and can print his log" with scena
     invented = run_command("--title Log --seed 7")
     expect invented.stdout.contains("Letters to Ada")
     log = run_command("--print-log --seed 7").stdout
-    expect run_command("- --title Log --seed 7", input: log) == invented
+    expect as_keeper(run_command("- --title Log --seed 7", input: log)) == invented
   })
 }
 
@@ -79,7 +86,7 @@ const not_a_poster = refusal(2, "--out won't overwrite what isn't a poster")
 
 test "a slip of --out doesn't destroy the log" with scenarios {
   with_tool(() => {
-    expect run_command("-o calls") == not_a_poster
+    expect run_command("-o calls") == as_keeper(not_a_poster)
     expect run_command("- -o calls", input: calls) == not_a_poster
     expect run_command("- --print-log -o calls", input: "2026-05-01 Cy\n") == not_a_poster
     expect read_file("calls") == calls
@@ -107,11 +114,12 @@ test "--out replaces a file only if it's empty or begins as a poster does" (
     for command in ["calls", "-", "calls --print-log", "--print-log", "calls --print-story"] {
       write_file("target", contents)
       saved = run_command("{command} -o target", input: calls)
+      stderr: Text = if command == "--print-log" { no_log } else { "" }
       if contents.is_empty() or contents.starts_with("<svg") {
-        expect saved == CommandResult {}
+        expect saved == CommandResult { stderr }
         expect read_file("target") == run_command(command, input: calls).stdout
       } else {
-        expect saved == not_a_poster
+        expect saved == CommandResult { ..not_a_poster, stderr: stderr + not_a_poster.stderr }
         expect read_file_bytes("target") == contents
       }
     }
@@ -264,7 +272,8 @@ test "a cast applies to the keeper's log too" with scenarios {
     log = run_command("--print-log").stdout
       .replace("Whisky", "Rum")
       .replace("The supply boat", "Rum")
-    expect run_command("--cast cast --title Log") == run_command("- --title Log", input: log)
+    expect run_command("--cast cast --title Log")
+      == as_keeper(run_command("- --title Log", input: log))
   })
 }
 
@@ -684,7 +693,7 @@ test "a log within one year has the same poster with that year, and so does the 
     year = run_command("--print-log").stdout.first_bytes(4)
     expect run_command("--year {year}") == run_command("")
     expect run_command("--year 2027")
-      == refusal(1, "no faces are left, since 2027 has no mentions, or only hidden ones")
+      == as_keeper(refusal(1, "no faces are left, since 2027 has no mentions, or only hidden ones"))
   })
 }
 
@@ -820,12 +829,25 @@ test "two songs with a long beginning in common can be told apart on paper" with
   })
 }
 
-const no_log = "silence: no log was named, so the keeper's is used (- reads standard input)\n"
-
 test "piping a log in without its - gets a word of warning" with scenarios {
   with_tool(() => {
     expect run_command("-o calls.svg", input: "2026-03-01 Ann\n2026-03-08 Bo\n")
       == CommandResult { stderr: no_log }
     expect read_file("calls.svg") == run_command("").stdout
+  })
+}
+
+test "whenever the keeper's log is used, one line says so, and nothing else changes"
+    with scenarios {
+  output = each("", "--print-log", "--print-story")
+  options =
+    each("", "-o old.svg", "-o calls", "-o nowhere/poster.svg", "--cast cast", "--year 2027")
+  with_tool(() => {
+    write_file("cast", "name Nobody")
+    write_file("keeper", run_command("--print-log").stdout)
+    invented = run_command("--title Log {output} {options}", input: "not a log")
+    write_file("old.svg", old_poster)
+    named = run_command("keeper --title Log {output} {options}")
+    expect invented == as_keeper(named) and not named.stderr.contains("no log")
   })
 }

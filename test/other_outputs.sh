@@ -7,7 +7,7 @@ complain() {
   exit 1
 }
 
-"$PROGRAM" > expected
+"$PROGRAM" > expected 2> notice
 
 : > empty
 echo '<svg></svg>' > poster
@@ -28,9 +28,10 @@ timeout 20 cat named_pipe > received &
 wait
 cmp -s received expected || complain 'a named pipe'
 
-# A standard stream is added to, even when it leads to a file that isn't a poster.
+# A standard stream is added to, even when it leads to a file that isn't a poster. The line that
+# says that no log was named comes first.
 for out in /dev/stdout /dev/fd/1 /proc/self/fd/1 /dev/stderr /dev/fd/2 /proc/self/fd/2; do
   echo '<html>' > page
   "$PROGRAM" -o $out >> page 2>&1 || complain $out
-  { echo '<html>'; cat expected; } | cmp -s - page || complain $out
+  { echo '<html>'; cat notice expected; } | cmp -s - page || complain $out
 done

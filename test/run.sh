@@ -20,6 +20,13 @@ expect_text() {
 
 expect_exit 0 "$PROGRAM"
 expect_text out 'Letters to Ada'
+expect_text err 'no log'
+
+# That notice can be lost without harm, and standard input is left for the next reader.
+"$PROGRAM" > unheard 2> /dev/full
+cmp out unheard
+echo '2026-01-01 Ann' | { "$PROGRAM" > /dev/null 2>&1; cat > unread; }
+expect_text unread '2026-01-01 Ann'
 
 printf '2026-01-01 Ann\n2026-02-01 Ann\n' > calls
 expect_exit 0 "$PROGRAM" calls -o poster.svg
