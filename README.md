@@ -10,7 +10,7 @@ Turns a dated log into an SVG batik poster. Each name is a face of wax, and each
     printf '2026-03-04 Ann\n2026-04-01 New job\n2026-06-30 New job\n' > tmp/calls.log
     tmp/silence tmp/calls.log --silence 30 --title 'Calls' > tmp/calls.svg
 
-Open the poster in a browser, or anything else that draws SVG filters. In a browser, point at a crack to see its dates. `--help` lists the options. One that takes a value can't be given twice, so there's only ever one cast. To pipe a log in, name it as `-`.
+Open the poster in a browser, or anything else that draws SVG filters. In a browser, point at a crack to see its dates. `--help` lists the options. One that takes a value can't be given twice, so there's only ever one cast. To pipe a log in, name it as `-`. With no log named, it uses the keeper's, and says so on standard error.
 
 `--out` (`-o`) replaces a file only if that's empty or begins with `<svg`, so a slip can't destroy your log. It leaves alone any other file, or one that it can't read, even through a link. That goes for `--print-log` and `--print-story` too, so remove an old printed log or story before you save another in its place.
 

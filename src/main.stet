@@ -149,6 +149,7 @@ fn run(options: Options) {
   log = if options.log is some(file) {
     read_log(file, out)
   } else {
+    Log.line("silence: no log was named, so the keeper's is used (- reads standard input)")
     lighthouse.final_year(options.seed)
   }
 
