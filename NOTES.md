@@ -44,7 +44,7 @@
 - A tie for a month goes to the name that was mentioned latest in it. On the same day, it goes to the face that comes later on the poster.
 - The log's last month is judged by its mentions so far. Adding more in that month can change its colour, and so its stains' colour.
 - A month with no mentions, or only those of undyed and hidden names, is clear water. What it leaves bare takes the next dye, or stays grey if the crack is sealed first.
-- On a poster of up to 500 names, each has a colour of its own, though from about 30 some are hard to tell apart. With more, a few can share one.
+- On a poster of up to 500 names, each has a colour of its own, though from 13 names some are close, by README.md's measure. With more, a few can share one.
 - A name can dye its own crack, if it dominated a month in which that lay open.
 - A poster has one scale, set by its longest crack, or by 12 times `--silence` if that's more. So lengths can't be compared between posters.
 - Of equally long silences, the key gives the latest.

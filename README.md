@@ -42,6 +42,9 @@ These can still make a second face, without warning:
 - A `#` after a name doesn't begin a comment, so `Ann # birthday` isn't Ann.
 - A time in another form is read as a name, or part of one, as in `9.30 Ann` and `09:30 CEST Ann`. In a column of its own, as in `2026-03-01,9.30,Ann`, it's the whole name.
 - Turkish capitals aren't matched with their small letters, so `IŞIK` isn't `Işık`.
+- Greek capitals without their accents aren't matched either, so `ΜΑΡΙΑ` isn't `Μαρία`.
+
+A log needs its final line break before another is joined to it, as by `cat`. Otherwise two rows run together, which can lose a mention and invent a crack.
 
 It exits with 1 for a bad line in the log, an empty log or no faces, with 2 for a bad option, a bad cast, a log or cast that can't be read or a file that it won't overwrite, and with 3 if the poster can't be written.
 
@@ -70,7 +73,7 @@ A line is a lower-case word and then any value, which is the rest of the line, w
 
 Two colours are close if the straight distance between them in Oklab, where black to white is 1, is less than 0.08. So `#c8402a` rules out the built-in red `#c22b2e`, which is 0.04 away. A cast's own colours may be as close as you like. When the twelve built-in colours have run out, more are mixed, and those may be close to the cast's.
 
-`--only` hides every name outside the cast too. A `name` that's never mentioned gets a warning, and no face. A mistake, such as a spelling or a colour that's used twice, refuses the cast by its line's number. `--print-log` checks the cast, but doesn't apply it.
+`--only` hides every name outside the cast too. A `name` that's never mentioned gets a warning, and no face. A mistyped `also` gets no warning, and so can leave a hidden person showing. A mistake, such as a spelling or a colour that's used twice, refuses the cast by its line's number. `--print-log` checks the cast, but doesn't apply it.
 
 `--print-story` writes the poster's facts in its place, with or without a cast. It can't be used with `--print-log`.
 
