@@ -114,6 +114,7 @@ Faces:
 - Just the names that aren't hidden get faces. Each day that such a name was mentioned goes to a face of that name, and to no other. A face has a coat for each of its mentions.
 - Without `--year`, the story has the whole log's first and last dates, whatever the cast says.
 - A face has the colour that the cast gives it. Any other face gets none of the cast's colours, and no built-in one that's close to them. The measure of close is only tested.
+- No two faces are given the same name to print, under them or in the key. That a cut shows a part that differs, that it fits, that its numbers agree and which other names look alike are only tested.
 
 Cracks:
 - Each crack is one whole long silence, with no mention of its name inside it. "Long" goes by the face's own `silence`, if it has one.

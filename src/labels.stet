@@ -11,6 +11,15 @@ pub data FaceLabel { under_face: Text, in_key: Text }
 
 // Returns a label for each name. Those that no cut tells apart are numbered, in the faces' order.
 pub fn choose(full_names: [Text]) -> List<FaceLabel> {
+  claim result.size == full_names.size
+
+  // The harm: two faces that can't be told apart on paper.
+  claim every id, label in result {
+    every other in result[..id] {
+      look(label.under_face) != look(other.under_face) and look(label.in_key) != look(other.in_key)
+    }
+  }
+
   under_faces = cut_apart(full_names, face_columns)
   in_key = cut_apart(full_names, key_columns)
 
@@ -19,6 +28,29 @@ pub fn choose(full_names: [Text]) -> List<FaceLabel> {
   var taken_in_key = Set.of(in_key.map(cut => look(cut.text)))
   var labels = List<FaceLabel>(), number = 0
   for id, name in full_names {
+    invariant labels.size == id
+    invariant every cut in under_faces { taken_under_faces.has(look(cut.text)) }
+    invariant every cut in in_key { taken_in_key.has(look(cut.text)) }
+    invariant every label in labels {
+      taken_under_faces.has(look(label.under_face)) and taken_in_key.has(look(label.in_key))
+    }
+
+    invariant every label in labels {
+      every later in id..full_names.size {
+        under_faces[later].needs_number
+          or in_key[later].needs_number
+          or (look(label.under_face) != look(under_faces[later].text)
+            and look(label.in_key) != look(in_key[later].text))
+      }
+    }
+
+    invariant every at, label in labels {
+      every other in labels[..at] {
+        look(label.under_face) != look(other.under_face)
+          and look(label.in_key) != look(other.in_key)
+      }
+    }
+
     var label = FaceLabel { under_face: under_faces[id].text, in_key: in_key[id].text }
     if under_faces[id].needs_number or in_key[id].needs_number {
       fork = max(under_faces[id].fork, in_key[id].fork)
@@ -50,25 +82,43 @@ data Cut { text: Text, fork: Size = 0, needs_number: Bool = false }
 
 // Cuts each name at its end, unless that would make it look like another.
 fn cut_apart(full_names: [Text], columns: Int) -> List<Cut> {
+  claim result.size == full_names.size
+  claim every id, cut in result {
+    every other in result[..id] {
+      cut.needs_number or other.needs_number or look(cut.text) != look(other.text)
+    }
+  }
+
   var cuts = full_names.map(name => Cut { text: lettering.cut(name, columns) })
+  spec plain = cuts
   groups = lookalikes(cuts)
+  recut = Set.of(groups.flat_map(ids => ids))
   for ids in groups {
+    invariant cuts.size == plain.size
+    invariant every id, cut in cuts { recut.has(id) or cut.text == plain[id].text }
+
     for at, fork in forks(ids.map(id => full_names[id])) {
+      invariant cuts.size == plain.size
+      invariant every id, cut in cuts { recut.has(id) or cut.text == plain[id].text }
+
       cuts[ids[at]] = Cut { text: cut_around(full_names[ids[at]], fork, columns), fork }
     }
   }
 
   // A name that was like no other stays as it is, even if a new cut now looks like it.
-  recut = Set.of(groups.flat_map(ids => ids))
-  for ids in lookalikes(cuts) {
-    for id in ids { cuts[id].needs_number = recut.has(id) }
-  }
-
-  cuts
+  alike = Set.of(lookalikes(cuts).flat_map(ids => ids))
+  List.filled_by(cuts.size, id => Cut { ..cuts[id], needs_number: recut.has(id) and alike.has(id) })
 }
 
 // Returns the positions of each group of cuts that look the same.
 fn lookalikes(cuts: [Cut]) -> List<List<Int>> {
+  claim every id, cut in cuts {
+    every other in 0..id {
+      look(cut.text) != look(cuts[other].text)
+        or any group in result { group.has(id) and group.has(other) }
+    }
+  }
+
   ids = List.filled_by(cuts.size, id => id)
   ids.group_by(id => look(cuts[id].text)).values().filter(group => group.size > 1)
 }
@@ -127,6 +177,5 @@ fn look(text: Str) -> Text {
   unicode.words(seen).join(" ")
 }
 
-// A joiner can change how an emoji or an Arabic letter looks, but not a Latin, Greek or Cyrillic
-// one.
+// A joiner can show after an emoji or an Arabic letter, but not in Latin, Greek or Cyrillic.
 const first_joining_char = '\u{590}'
