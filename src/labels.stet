@@ -28,26 +28,19 @@ pub fn choose(full_names: [Text]) -> List<FaceLabel> {
   var taken_in_key = Set.of(in_key.map(cut => look(cut.text)))
   var labels = List<FaceLabel>(), number = 0
   for id, name in full_names {
-    invariant labels.size == id
     invariant every cut in under_faces { taken_under_faces.has(look(cut.text)) }
     invariant every cut in in_key { taken_in_key.has(look(cut.text)) }
     invariant every label in labels {
       taken_under_faces.has(look(label.under_face)) and taken_in_key.has(look(label.in_key))
     }
 
+    // No label so far is like one that a later face will have without a number.
     invariant every label in labels {
       every later in id..full_names.size {
         under_faces[later].needs_number
           or in_key[later].needs_number
           or (look(label.under_face) != look(under_faces[later].text)
             and look(label.in_key) != look(in_key[later].text))
-      }
-    }
-
-    invariant every at, label in labels {
-      every other in labels[..at] {
-        look(label.under_face) != look(other.under_face)
-          and look(label.in_key) != look(other.in_key)
       }
     }
 

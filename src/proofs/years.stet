@@ -78,6 +78,8 @@ proof fn winner_is_kept(bath: Bath, again: Bath, whole: Lineup, year: Year, narr
   prove whole.characters[again.dye].is_mentioned_in(year)
   bids_are_kept(bath, whole, year, narrowed, id)
   bids_are_kept(bath, whole, year, narrowed, again.dye)
+
+  // A tie goes to the later face, and the year keeps the faces' order.
   if id < again.dye { places_keep_order(whole.characters, year, id, again.dye) }
 
   // Each winner has at least the other's mentions, so they tie, and each wins the tie.
