@@ -18,6 +18,9 @@ assert poster((at // 100, at % 20) for at in range(500_000)) == (20, 0, 165)
 assert poster((at, at) for at in range(1000)) == (1000, 986, 33)
 assert poster([(0, 0)] + [(day, 1) for day in range(0, 3_652_059, 200)]) == (2, 18_261, 18_261)
 
+# A thousand names that all have to be cut anew and numbered.
+assert poster((0, f"{'x' * 200} {at // 30} {'y' * 200} {at % 30}") for at in range(1000)) == (1000, 0, 1)
+
 # One row with half a million times before its name.
 row = "2026-03-01" + ',9:30,"7 pm",' * 250_000 + "Ann"
 printed = subprocess.run([os.environ["PROGRAM"], "-", "--print-log"], input=row.encode(), stdout=subprocess.PIPE, check=True)
