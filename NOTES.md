@@ -1,9 +1,5 @@
 # Notes
 
-## Open questions about the spec
-- **Is a silence that runs in from an earlier year one of "other years' cracks"?** It's taken not to be, since rules 2 and 7 would then fail: a friend last called in November and next in June would sleep through `--year`. So it cracks the face if any day of it is in the story, with its true dates and its whole length. Only the story's own baths stain it, and the first of them dyes all that opened before.
-- **Should the colours after the twelve built-in ones be passed over too, when they're close to the cast's?** It's taken that they shouldn't, since the ticket names just the twelve. So once those have run out, a name can get a colour that's close to one in the cast, though never the same.
-
 ## Rules that must always hold
 1. Every crack stands for a real gap: I never mentioned that name, under any of its spellings, on any day of it.
 2. Every silence that's long for a face cracks it, and a well-tended face stays blank and asleep. With `--year`, that's every one that has a day in the story, counted up to the story's last day.
@@ -28,6 +24,8 @@
 21. No two faces have the same printed name, under them or in the key.
 
 ## Other rules
+- With `--year`, a silence that runs in from an earlier year cracks the face if any day of it is in the story, with its true dates and its whole length. Only the story's own baths stain it, and the first of them dyes all that opened before.
+- Only the twelve built-in colours are passed over when they're close to the cast's. Once those have run out, a name can get a colour that's close to one in the cast, though never the same.
 - A long silence is 14 days without a mention, and `--silence` changes that for every name that has no `silence` in the cast.
 - The story ends on the log's last date, or with the `--year` if that's sooner, and not today. A far-off date isn't refused, so one mistyped year makes every other face stare.
 - With `--year`, a face keeps the place and spelling that the whole log gives it. Its colour and the poster's scale go by that year's baths and cracks, so they can differ from year to year. The key's "never cracked" speaks of that year alone.
