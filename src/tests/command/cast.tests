@@ -67,6 +67,13 @@ test "a bad or unreadable cast is refused, and nothing is written" with scenario
   })
 }
 
+test "a bad cast is reported before a bad log" with scenarios {
+  with_tool(() => {
+    expect run_with_cast("", "name Ann\n  silence 30\n  silence 40\n", "soon Ann\n")
+      == refusal(2, "cast line 3: this name has that setting already")
+  })
+}
+
 test "--print-log doesn't apply the cast" with scenarios {
   with_tool(() => {
     log = "2026-03-01 Mom\n2026-03-02 Plumber\n2026-03-03 Mum\n"

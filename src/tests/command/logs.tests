@@ -1,6 +1,6 @@
-// Logs that are written in other ways, and still give each friend one face.
+// How the command takes a log that isn't written plainly. The details are in tests/reading/.
 import server/scenarios { CommandResult, run_command }
-import /src/main { with_tool }
+import /src/main { refusal, with_tool }
 
 test "a friend who is called at any time of day has one sleeping face" with scenarios {
   with_tool(() => {
@@ -68,5 +68,21 @@ test "a curly apostrophe or an emoji's selector doesn't split a friend" with sce
 
       """
     expect run_command("- --print-story", input: log) == CommandResult { stdout }
+  })
+}
+
+const bad_date = "expected a real date, such as 2026-03-04, and then a name"
+
+test "a bad line's number counts headings, comments and every kind of line break" with scenarios {
+  with_tool(() => {
+    log = "date,name\r2026-03-01 Ann\r\n# away\u{2028}2026-03-08 Bo\n2026-02-30 Ann\n"
+    expect run_command("- --print-log", input: log) == refusal(1, "line 5: {bad_date}")
+  })
+}
+
+test "a no-break space doesn't end a date" with scenarios {
+  with_tool(() => {
+    expect run_command("- --print-log", input: "2026-03-01 Ann\n2026-03-08\u{a0}Ann\n")
+      == refusal(1, "line 2: {bad_date}")
   })
 }

@@ -19,6 +19,13 @@ test "a refused run says why, and leaves the files alone" with scenarios {
   })
 }
 
+test "a poster that can't be written is reported" with scenarios {
+  with_tool(() => {
+    expect run_command("- -o nowhere/poster.svg", input: "2026-03-01 Ann\n")
+      == refusal(3, "couldn't write the output: \"nowhere/poster.svg\": no such file or folder")
+  })
+}
+
 const not_a_poster = refusal(2, "--out won't overwrite what isn't a poster")
 
 test "a slip of --out doesn't destroy the log" with scenarios {

@@ -22,6 +22,41 @@ test "--print-story writes the poster's facts in its place" with scenarios {
   })
 }
 
+test "a story lists each of a face's cracks, and a name can stain its own" with scenarios {
+  with_tool(() => {
+    log = """
+      2026-01-01 Zed
+      2026-01-15 Zed
+      2026-01-30 Zed
+      2026-01-20 Ann
+      2026-02-10 Zed
+      2026-02-10 Ann
+      2026-04-01 Zed
+      """
+    stdout = """
+      story 2026-01-01 to 2026-04-01
+      name Zed
+        mended, coats 5, silence 14
+        crack 2026-01-16 to 2026-01-29, days 14, sealed
+          stain 2026-01 Zed
+        crack 2026-02-11 to 2026-03-31, days 49, sealed
+          stain 2026-02 Ann
+      name Ann
+        staring, coats 2, silence 14
+        crack 2026-01-21 to 2026-02-09, days 20, sealed
+          stain 2026-02 Ann
+        crack 2026-02-11 to 2026-04-01, days 50, open
+          stain 2026-02 Ann
+          stain 2026-04 Zed
+      bath 2026-01 Zed
+      bath 2026-02 Ann
+      bath 2026-04 Zed
+
+      """
+    expect run_command("- --print-story", input: log) == CommandResult { stdout }
+  })
+}
+
 test "a story has no line for clear water, and writes its numbers plainly" with scenarios {
   with_tool(() => {
     stdout = """

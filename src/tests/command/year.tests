@@ -86,6 +86,36 @@ test "a year's story never ends after the log" with scenarios {
   })
 }
 
+test "a silence that runs into a year is whole, and has only that year's stains" with scenarios {
+  with_tool(() => {
+    log = """
+      2026-09-01 Ann
+      2026-11-01 Ann
+      2026-12-05 Bo
+      2026-12-10 Cy
+      2027-01-01 Cy
+      2027-01-09 Cy
+      2027-01-20 Cy
+      2027-02-02 Cy
+      2027-02-10 Ann
+      """
+    stdout = """
+      story 2027-01-01 to 2027-02-10
+      name Ann
+        mended, coats 1, silence 14
+        crack 2026-11-02 to 2027-02-09, days 100, sealed
+          stain 2027-01 Cy
+          stain 2027-02 Ann
+      name Cy
+        asleep, coats 4, silence 14
+      bath 2027-01 Cy
+      bath 2027-02 Ann
+
+      """
+    expect run_command("- --print-story --year 2027", input: log) == CommandResult { stdout }
+  })
+}
+
 test "a year's faces have the whole log's order and spellings" with scenarios {
   with_tool(() => {
     log = """

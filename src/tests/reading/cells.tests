@@ -51,6 +51,18 @@ test "a name that begins inside the first cell's quotes" {
   expect reread(`"2026-03-01 Ann",Lee`) == "2026-03-01 Ann Lee\n"
 }
 
+test "quotes count only around a whole cell, which may hold the date and more" {
+  expect reread(`"2026-03-01;Ann",12`) == "2026-03-01 Ann\n"
+  expect reread(`"2026-03-02 Ann",Lee`) == "2026-03-02 Ann Lee\n"
+  expect reread(`"""2026-03-03T09:30""",Ann`) == "2026-03-03 Ann\n"
+  expect reread(`"2026-03-04 9:30" Lee, Ann`) == "2026-03-04 Lee, Ann\n"
+  expect reread(`"2026-03-05 9:30" PM briefing`) == "2026-03-05 PM briefing\n"
+  expect reread(`2026-03-06,"Tea"; toast,burnt`) == "2026-03-06 \"Tea\"; toast\n"
+  expect reread(`2026-03-07 "Help" and "Yesterday"`) == "2026-03-07 \"Help\" and \"Yesterday\"\n"
+}
+
+expect reread("2026-03-08,,flat") == "2026-03-08 flat\n"  // An empty name gives way to its note.
+
 test "a spreadsheet that quotes every cell doesn't split a friend who has no time on some rows" {
   row = each(`"2026-03-08","","Ann"`, `"2026-03-08 ","Ann"`, `"2026-03-08,Ann"`)
   expect reread("2026-03-01,9:30,Ann\n{row}") == "2026-03-01 Ann\n2026-03-08 Ann\n"

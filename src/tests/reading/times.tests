@@ -153,6 +153,16 @@ test "a later time stays in the name, unless it has a cell to itself" {
   expect name_after_date(`9:30,"4:33" again,piano`) == `"4:33" again`
 }
 
+test "what is left after the times is the name, and is printed so that it reads back" {
+  expect reread("2026-03-01 9:30 10:30 Ann") == "2026-03-01 \"10:30 Ann\"\n"
+  expect reread("2026-03-02;9:30;4:33, Cage") == "2026-03-02 \"4:33, Cage\"\n"
+  expect reread("2026-03-03,9:30 Ann,flat") == "2026-03-03 Ann,flat\n"
+  expect reread(`2026-03-04,7pm,""`) == "2026-03-04 7pm\n"
+  expect reread("2026-03-05 9:30\u{a0}Ann") == "2026-03-05 Ann\n"
+  expect reread("2026-03-06 07pm Ann") == "2026-03-06 Ann\n"
+  expect reread("2026-03-07 9:30 utc Ann") == "2026-03-07 utc Ann\n"
+}
+
 // Every way of putting a time together, from a few of each part.
 fn sample_times() -> List<Text> {
   clocks: List<Text> = ["0:00", "9:30", "23:59:60", "12:00:00.5Z", "00:10-08:00"]
