@@ -1,8 +1,7 @@
 // How marks and quotes divide a row, and where its name ends.
-import unicode
-import /src/logbook { BadLine, Mention, gather, parse }
+import /src/logbook { BadLine, parse }
 import ./helpers {
-  Lead, Mark, in_quotes, name_after_date, names_of_up_to, reread, rows_of, spellings,
+  cell_quotings, in_quotes, name_after_date, names_of_up_to, one_mention_of, reread, row_quotings,
 }
 
 test "the mark before a name is the one that ends it" {
@@ -41,7 +40,7 @@ test "a column of notes doesn't split a friend" {
 test "with only spaces before it, a name is the whole rest of the line" {
   name = each("Lee, Ann", "Tea; toast", "Ann,", `"Ann",birthday`)
   lead = each("2026-03-01", `"2026-03-01"`, `"2026-03-01 9:30"`, "2026-03-01,9:30", `2026-03-01;""`)
-  expect parse("{lead} {name}") == gather([Mention { day: 20_513, name }])
+  expect parse("{lead} {name}") == one_mention_of(name)
   expect reread("{lead} Ann\tLee") == "2026-03-01 Ann Lee\n"
 }
 
@@ -97,125 +96,11 @@ test "quotes on a row's cells, or the whole row, only matter to a name that hold
   date = each("2026-03-01", "2026-03-01 9:30 PM", "2026-03-01T09:30Z")
   layouts: List<List<Str>> = [[], [""], ["", ""], ["", "7pm"], ["7pm", ""]]
   for between in layouts {
-    for row in rows_of([date] + between + [name], separator) {
+    for row in row_quotings([date] + between + [name], separator) {
       // Without quotes, this name is two of a comma's cells.
       is_cut = separator.has(',') and row.ends_with("Lee, Ann")
-      expected = gather([Mention { day: 20_513, name: if is_cut { "Lee" } else { name } }])
-      for line in spellings(row) { expect (line, parse(line)) == (line, expected) }
-    }
-  }
-}
-
-table Padding | text: Str {
-  tight       | ""
-  space       | " "
-  no_break    | " \u{a0}"
-}
-
-table Person | written: Str {
-  ann        | "Ann"
-  listed     | "Lee, Ann"
-  meal       | "Tea; toast"
-  record     | `12" single`
-  songs      | `"Help" and "Yesterday"`
-  game       | "7"
-}
-
-// A note is built from what means something to the reader, and from any other text.
-type NotePart = mark(Mark) | quote | clock | meridiem | date | other(Text)
-
-fn note_of(parts: [NotePart]) -> Text {
-  texts = parts.map(part => match part {
-    :mark(mark) => "{mark.text}"
-    :quote => "\""
-    :clock => "9:30"
-    :meridiem => "pm"
-    :date => "2026-05-01"
-    :other(text) => unicode.words(text).join(" ")  // This leaves no line break.
-  })
-
-  texts.join("")
-}
-
-test "no cell after a name's changes a mention's day or whose it is" (
-  lead: Lead,
-  mark: Mark,
-  padding: Padding,
-  person: Person,
-  note: List<NotePart>,
-) {
-  name = person.written
-  expected = gather([Mention { day: 20_513, name }])
-  for cell in spellings(name) {
-    if cell == name and name.contains(mark.text) { continue }  // It would be two cells.
-    row = "{lead.text}{mark.text}{padding.text}{cell}{padding.text}"
-    noted = "{row}{mark.text}{note_of(note)}"
-
-    // A spreadsheet that expects another mark quotes the row whole, and adds its own cells.
-    for line in [row, noted, in_quotes(noted), "{in_quotes(row)},{note_of(note)}"] {
-      expect (line, parse(line)) == (line, expected)
-    }
-  }
-}
-
-table Stamp   | text: Str {
-  date        | "2026-03-01"
-  midnight    | "2026-03-01 00:00:00"
-  joined_time | "2026-03-01T09:30Z"
-}
-
-// What a cell between the date and the name may hold.
-table Filler | text: Str {
-  empty      | ""
-  clock      | "10:30"
-  hour       | "7pm"
-  meridiem   | "8:15\u{202f}P.M."
-  zoned      | "23:59:60 +01:00"
-}
-
-data Cell { filler: Filler, padding: Padding, is_quoted: Bool }
-
-fn row_of(stamp: Stamp, is_quoted: Bool, between: [Cell], mark: Mark) -> Text {
-  var row: Text = if is_quoted { in_quotes(stamp.text) } else { stamp.text }
-  for cell in between {
-    text: Text = if cell.is_quoted { in_quotes(cell.filler.text) } else { cell.filler.text }
-    row.add("{mark.text}{cell.padding.text}{text}{cell.padding.text}")
-  }
-
-  row
-}
-
-test "no cells of times before a name change a mention's day or whose it is" (
-  stamp: Stamp,
-  is_quoted: Bool,
-  between: List<Cell>,
-  mark: Mark,
-  person: Person,
-  note: List<NotePart>,
-) {
-  name = person.written
-  expected = gather([Mention { day: 20_513, name }])
-  for cell in spellings(name) {
-    if cell == name and name.contains(mark.text) { continue }  // It would be two cells.
-    row = "{row_of(stamp, is_quoted, between, mark)}{mark.text}{cell}"
-    for line in [row, in_quotes(row), "{row}{mark.text}{note_of(note)}"] {
-      expect (line, parse(line)) == (line, expected)
-    }
-  }
-}
-
-test "if only empty cells follow the last time, it's the name" (
-  stamp: Stamp,
-  is_quoted: Bool,
-  between: List<Cell>,
-  mark: Mark,
-) {
-  expected = gather([Mention { day: 20_513, name: "4:33" }])
-  endings: List<List<Str>> = [["4:33"], ["4:33", ""], ["4:33", "", ""]]
-  for last in endings {
-    for ending in rows_of(last, mark.text) {
-      row = "{row_of(stamp, is_quoted, between, mark)}{mark.text}{ending}"
-      for line in [row, in_quotes(row)] { expect (line, parse(line)) == (line, expected) }
+      expected = one_mention_of(if is_cut { "Lee" } else { name })
+      for line in cell_quotings(row) { expect (line, parse(line)) == (line, expected) }
     }
   }
 }

@@ -1,6 +1,6 @@
 // The invisible characters that are dropped from a log, and the others that are kept.
 import /src/logbook { BadLine, Mention, gather, parse }
-import ./helpers { bad_line, name_after_date, reread }
+import ./helpers { bad_line, first_of_march, name_after_date, reread }
 
 test "an invisible mark doesn't split a friend, but a joiner is kept" {
   lines = [
@@ -29,8 +29,10 @@ const invisibles = "\u{ad}\u{200b}\u{200e}\u{200f}\u{202a}\u{202b}\u{202c}\u{202
 
 test "no invisible mark, anywhere in a log, changes a mention or a bad line's number" {
   source = "Date,Name\r\n# away\n\n\"2026-03-01T9:30 pm\",\"\",\"Zoe\u{308} \"\"Z\"\"\",a\r2026-03-02 7pm Z Bo\n"
-  expected =
-    gather([Mention { day: 20_513, name: "Zoe\u{308} \"Z\"" }, Mention { day: 20_514, name: "Bo" }])
+  expected = gather([
+    Mention { day: first_of_march, name: "Zoe\u{308} \"Z\"" },
+    Mention { day: first_of_march + 1, name: "Bo" },
+  ])
   for char in invisibles.chars {
     for at in 0..=source.size {
       if not source.is_boundary(at) { continue }

@@ -1,7 +1,7 @@
 // Which words before a name are a time, and which of those times are passed over.
 import unicode
 import /src/logbook { BadLine, parse }
-import ./helpers { lines_with, name_after_date, reread }
+import ./helpers { Lead, name_after_date, reread }
 
 test "a time of day is ignored" {
   line = each(
@@ -195,7 +195,10 @@ test "no time changes a mention's day or whose it is" {
   )
   untimed = parse("2026-03-01 {name}")
   for clock in sample_times() {
-    for line in lines_with(clock, name) { expect (line, parse(line)) == (line, untimed) }
+    for lead in Lead.all {
+      line = "{lead.with_time(clock)}{lead.gap}{name}"
+      expect (line, parse(line)) == (line, untimed)
+    }
   }
 }
 

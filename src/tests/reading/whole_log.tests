@@ -1,7 +1,7 @@
 // What a log's rows add up to, and which logs are refused.
 import time { Date }
 import /src/logbook { BadLine, EmptyLog, parse }
-import ./helpers { reread, rows_of, spellings }
+import ./helpers { cell_quotings, reread, row_quotings }
 
 test "lines may come in any order, among comments and blank lines" {
   log = parse("# calls\n2026-03-04 Bo\n\n2026-01-02 Ann Lee\n2026-03-01 Ann Lee")
@@ -27,8 +27,8 @@ test "a spreadsheet's export is read" {
 }
 
 test "a heading is skipped however it's quoted" {
-  for row in rows_of([each("date", "Date and time"), "name"], ",") {
-    for line in spellings(row) {
+  for row in row_quotings([each("date", "Date and time"), "name"], ",") {
+    for line in cell_quotings(row) {
       expect reread("{line}\n2026-03-01 Ann") == "2026-03-01 Ann\n"
     }
   }
