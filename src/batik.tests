@@ -14,8 +14,9 @@ fn stains_of(batik: Batik, name: Str) -> List<Text> {
 
 test "the friend you stopped calling in March stares out in the colour of your new job" {
   var source = "2026-03-20 Friend\n2026-03-21 Friend\n2026-03-22 Gym\n2026-05-20 Gym\n"
+  first_of_april = Date { year: 2026, month: 4, day: 1 }.day_number()
   for week in 0..9 {
-    source.add("{Date.from_day_number(20_544 + 7 * week)} Job\n")
+    source.add("{Date.from_day_number(first_of_april + 7 * week)} Job\n")
   }
 
   batik = make(Lineup(logbook.parse(source)), 14)
@@ -44,20 +45,31 @@ test "a face's own silence changes the scale only by the cracks that it makes" {
 type Name = ann | bo | cy
 type HalfYear = Int where 0 <= it <= 180  // January to June of 1970.
 
-test "later months never remove a stain" (early: List<(HalfYear, Name)>, late: List<(u8, Name)>) {
-  var mentions = early.map(((day, name)) => Mention { day, name: name.name })
-  mentions.push(Mention { day: 0, name: "ann" })
-  before = make(Lineup(logbook.gather(mentions)), 14)
-  for (day, name) in late {
-    mentions.push(Mention { day: 181 + Int(day), name: name.name })
-  }
+// The entries' days count from the 1st of January 1970.
+fn batik_of(entries: [(Int, Name)], year: Year?) -> Batik {
+  whole = Lineup(logbook.gather(entries.map(((day, name)) => Mention { day, name: name.name })))
+  make(if year is some(shown) { whole.in_year(shown) } else { whole }, 14)
+}
 
-  after = make(Lineup(logbook.gather(mentions)), 14)
-
+fn expect_stains_outlast(entries: [(Int, Name)], later: [(Int, Name)], year: Year?) {
+  before = batik_of(entries, year)
+  after = batik_of(entries + later, year)
   for face in before.faces {
     had = stains_of(before, face.name)
     expect stains_of(after, face.name).first_items(had.size) == had
   }
+}
+
+test "later months never remove a stain, nor a year's, even if an old name comes back" (
+  last_year: List<(HalfYear, Name)>,
+  early: List<(HalfYear, Name)>,
+  late: List<(u8, Name)>,
+) {
+  old_entries = last_year.map(((day, name)) => (-1 - day, name))
+  entries = early.map(((day, name)) => (Int(day), name)) + [(0, :ann)]
+  later = late.map(((day, name)) => (181 + Int(day), name))
+  expect_stains_outlast(entries, later, none)
+  expect_stains_outlast(old_entries + entries, later, Year { number: 1970 })
 }
 
 // A stain as the drawing gets it: whose colour it has, and the day whose growth it ends at.
@@ -220,26 +232,4 @@ test "a month is won by the same name in its year as in the whole log" (
   expect winners(make(whole, 14))
     == winners(make(whole.in_year(Year { number: 1969 }), 14))
       + winners(make(whole.in_year(Year { number: 1970 }), 14))
-}
-
-test "later months never remove a year's stain, even if an old name comes back" (
-  last_year: List<(HalfYear, Name)>,
-  early: List<(HalfYear, Name)>,
-  late: List<(u8, Name)>,
-) {
-  year = Year { number: 1970 }
-  var mentions = last_year.map(((day, name)) => Mention { day: -1 - day, name: name.name })
-  for (day, name) in early { mentions.push(Mention { day, name: name.name }) }
-  mentions.push(Mention { day: 0, name: "ann" })
-  before = make(Lineup(logbook.gather(mentions)).in_year(year), 14)
-  for (day, name) in late {
-    mentions.push(Mention { day: 181 + Int(day), name: name.name })
-  }
-
-  after = make(Lineup(logbook.gather(mentions)).in_year(year), 14)
-
-  for face in before.faces {
-    had = stains_of(before, face.name)
-    expect stains_of(after, face.name).first_items(had.size) == had
-  }
 }
