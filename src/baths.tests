@@ -1,7 +1,7 @@
-import ./logbook
+import ./log_text
 
 fn described(source: Str) -> List<Text> {
-  log = logbook.parse(source)
+  log = log_text.parse(source)
   prepare(Lineup(log)).map(bath => {
     "{Date.from_day_number(bath.first)} {Date.from_day_number(bath.last)} {log.subjects[bath.dye].name}"
   })

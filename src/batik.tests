@@ -1,5 +1,6 @@
 import time { Date }
 import ./cast
+import ./log_text
 import ./logbook { Mention }
 import ./years { Year }
 
@@ -19,7 +20,7 @@ test "the friend you stopped calling in March stares out in the colour of your n
     source.add("{Date.from_day_number(first_of_april + 7 * week)} Job\n")
   }
 
-  batik = make(Lineup(logbook.parse(source)), 14)
+  batik = make(Lineup(log_text.parse(source)), 14)
   expect batik.faces.map(face => (face.name, face.coats, face.mood()))
     == [("Friend", 2, :staring), ("Gym", 2, :mended), ("Job", 9, :asleep)]
   expect stains_of(batik, "Friend") == ["2026-04 Job", "2026-05 Job"]
@@ -28,13 +29,13 @@ test "the friend you stopped calling in March stares out in the colour of your n
 }
 
 test "a poster's scale is its longest gap on any face, or 12 long silences if that's more" {
-  log = logbook.parse("2026-01-01 Ann\n2026-01-20 Bo\n2026-03-01 Ann\n2026-04-11 Bo")
+  log = log_text.parse("2026-01-01 Ann\n2026-01-20 Bo\n2026-03-01 Ann\n2026-04-11 Bo")
   expect make(Lineup(log), 6).full_scale == 80
   expect make(Lineup(log), 7).full_scale == 84
 }
 
 test "a face's own silence changes the scale only by the cracks that it makes" {
-  log = logbook.parse("2026-01-01 Ann\n2026-01-20 Bo\n2026-03-01 Ann\n2026-04-11 Bo")
+  log = log_text.parse("2026-01-01 Ann\n2026-01-20 Bo\n2026-03-01 Ann\n2026-04-11 Bo")
   expect make(Lineup(log, cast.parse("name Bo\nsilence 80")), 2).full_scale == 80
   expect make(Lineup(log, cast.parse("name Bo\nsilence 81")), 2).full_scale == 58
   expect make(Lineup(log, cast.parse("name Bo\nhidden")), 2).full_scale == 58
@@ -88,7 +89,7 @@ fn drawn_stains(batik: Batik, crack: Crack) -> List<Stain> {
 const unfinished_march = "2026-01-20 Ann\n2026-02-27 Bo\n2026-03-01 Bo\n"
 
 fn stains_on_ann_after(more: Str) -> List<Text> {
-  batik = make(Lineup(logbook.parse("{unfinished_march}{more}")), 14)
+  batik = make(Lineup(log_text.parse("{unfinished_march}{more}")), 14)
   drawn_stains(batik, batik.faces[0].cracks[0]).map(stain => "{stain.name} to {stain.end}")
 }
 
@@ -105,8 +106,8 @@ test "a mention on the log's last date takes that day out of the silence, with a
   expect stains_on_ann_after("2026-03-01 Ann") == ["Bo to 2026-02-28"]
 
   fortnight = "2026-01-01 Ann\n2026-01-15 Bo\n"
-  expect make(Lineup(logbook.parse(fortnight)), 14).faces[0].mood() == :staring
-  expect make(Lineup(logbook.parse("{fortnight}2026-01-15 Ann")), 14).faces[0].mood() == :asleep
+  expect make(Lineup(log_text.parse(fortnight)), 14).faces[0].mood() == :staring
+  expect make(Lineup(log_text.parse("{fortnight}2026-01-15 Ann")), 14).faces[0].mood() == :asleep
 }
 
 // Checks that each stain of `before` is in the same place in `after`. Only one from the last month
@@ -183,7 +184,7 @@ fn cracks_on_ann(lineup: Lineup) -> List<Crack> {
 }
 
 fn batik_of_year(number: time.Year, source: Str) -> Batik {
-  make(Lineup(logbook.parse(source)).in_year(Year { number }), 14)
+  make(Lineup(log_text.parse(source)).in_year(Year { number }), 14)
 }
 
 fn cracks_in_year(number: time.Year, source: Str) -> List<Text> {

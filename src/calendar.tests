@@ -1,9 +1,9 @@
 import ./batik
 import ./lineup { Lineup }
-import ./logbook
+import ./log_text
 
 fn drawn(source: Str) -> Text {
-  draw(batik.make(Lineup(logbook.parse(source)), 14), 1380).xml()
+  draw(batik.make(Lineup(log_text.parse(source)), 14), 1380).xml()
 }
 
 test "every month is named, and only those with mentions have dye" {

@@ -1,4 +1,5 @@
 import ./lineup
+import ./log_text
 
 test "settings belong to the name above them" {
   source = """
@@ -158,7 +159,7 @@ test "apostrophes and selectors never give a name two faces, or let a hidden one
 ) {
   one = typed(letters, habits)
   other = typed(letters, other_habits)
-  log = logbook.parse("1970-01-02 {other}\n1970-01-01 {one}")
+  log = log_text.parse("1970-01-02 {other}\n1970-01-01 {one}")
   expect log.subjects == [Subject { name: one, days: [0, 1] }]
 
   cast = parse("name {other}")
@@ -180,7 +181,7 @@ test "names that differ in anything else stay apart" (
   other_extra: Letter,
 ) {
   names = [letters, letters + [extra], letters + [other_extra]].map(each => typed(each, habits))
-  log = logbook.parse(names.map(name => "1970-01-01 {name}\n").join(""))
+  log = log_text.parse(names.map(name => "1970-01-01 {name}\n").join(""))
   expect log.subjects.size == if extra == other_extra { 2 } else { 3 }
 }
 

@@ -1,10 +1,10 @@
 import ./batik
 import ./lineup { Lineup }
-import ./logbook
+import ./log_text
 
 // Draws the first face of a log.
 fn drawn(source: Str) -> Text {
-  made = batik.make(Lineup(logbook.parse(source)), 14)
+  made = batik.make(Lineup(log_text.parse(source)), 14)
   var rng = mask.generator("", 1)
   draw(made, made.faces[0], Mask(edit rng), rng).xml()
 }

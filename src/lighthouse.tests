@@ -1,6 +1,7 @@
 import ./baths
 import ./cracks { Crack }
 import ./lineup { Lineup }
+import ./log_text
 
 fn cracks_of(log: Logbook, name: Str) -> List<Crack> {
   subject = log.subjects.first_where(other => other.name == name) else panic("no such name")
@@ -21,7 +22,7 @@ test "every seed tells the story, within one year" (seed: Int) {
 }
 
 test "the invented log reads back as itself" (seed: Int) {
-  expect logbook.parse(final_year(seed).text()) == final_year(seed)
+  expect log_text.parse(log_text.write(final_year(seed))) == final_year(seed)
 }
 
 expect final_year(1) != final_year(2)

@@ -9,7 +9,8 @@ import ./cast { Cast }
 import ./cracks { Days }
 import ./lighthouse
 import ./lineup { Lineup }
-import ./logbook { BadLine, EmptyLog, Logbook }
+import ./log_text { BadLine }
+import ./logbook { EmptyLog, Logbook }
 import ./poster
 import ./story
 import ./years { Year }
@@ -64,7 +65,7 @@ fn read_log(file: cli.FileOrDash, out: Path?) -> Logbook {
     fail Failure { exit_code: 2, message: "{e}" }
   }
 
-  logbook.parse(source) catch e {
+  log_text.parse(source) catch e {
     message = match e {
       BadLine(line) => "line {line.number}: {line.mistake.message}"
       EmptyLog(_) => "the log has no entries"
@@ -154,7 +155,7 @@ fn run(options: Options) {
   }
 
   output = if options.print_log {
-    log.text()
+    log_text.write(log)
   } else if options.print_story {
     story.text(make_batik(log, cast, options))
   } else {

@@ -1,5 +1,5 @@
 // How marks and quotes divide a row, and where its name ends.
-import /src/logbook { BadLine, parse }
+import /src/log_text { BadLine, parse }
 import ./helpers {
   cell_quotings, in_quotes, name_after_date, names_of_up_to, one_mention_of, reread, row_quotings,
 }

@@ -1,6 +1,7 @@
 // Reads and builds rows, for the other tests in this folder.
 import time { Date, DayNumber }
-import /src/logbook { BadLine, Logbook, Mention, gather, parse }
+import /src/log_text { BadLine, parse, write }
+import /src/logbook { Logbook, Mention, gather }
 
 // The date of the rows that these tests build.
 pub const first_of_march: DayNumber = Date { year: 2026, month: 3, day: 1 }.day_number()
@@ -8,7 +9,7 @@ pub const first_of_march: DayNumber = Date { year: 2026, month: 3, day: 1 }.day_
 // What a row with that date should be read as.
 pub fn one_mention_of(name: Str) -> Logbook { gather([Mention { day: first_of_march, name }]) }
 
-pub fn reread(source: Str) -> Text { parse(source).text() }
+pub fn reread(source: Str) -> Text { write(parse(source)) }
 
 pub fn name_after_date(text: Str) -> Text { parse("2026-03-01 {text}").subjects[0].name }
 

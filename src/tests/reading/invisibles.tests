@@ -1,5 +1,6 @@
 // The invisible characters that are dropped from a log, and the others that are kept.
-import /src/logbook { BadLine, Mention, gather, parse }
+import /src/log_text { BadLine, parse }
+import /src/logbook { Mention, gather }
 import ./helpers { bad_line, first_of_march, name_after_date, reread }
 
 test "an invisible mark doesn't split a friend, but a joiner is kept" {

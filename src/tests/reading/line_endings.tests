@@ -1,6 +1,7 @@
 // Where a log's lines end.
 import time { Date }
-import /src/logbook { Mention, gather, parse }
+import /src/log_text { parse }
+import /src/logbook { Mention, gather }
 import ./helpers { bad_line, reread }
 
 test "a log whose lines end in CR alone keeps its mentions" {

@@ -1,5 +1,6 @@
 // A printed log reads back as the same mentions.
-import /src/logbook { Mention, gather, parse }
+import /src/log_text { parse, write }
+import /src/logbook { Mention, gather }
 import ./helpers { names_of_up_to, reread }
 
 test "a name that looks like a time or a separator is kept by its quotes" {
@@ -9,12 +10,12 @@ test "a name that looks like a time or a separator is kept by its quotes" {
 
 test "a printed log reads back as itself" (name: Text) {
   log = parse("2026-01-02 {name}") catch _ { return }
-  expect parse(log.text()) == log
+  expect parse(write(log)) == log
 }
 
 test "a printed log reads back as the same mentions, however like a time a name is" {
   for name in names_of_up_to(5) {
     log = gather([Mention { day: 0, name }])
-    expect parse(log.text()) == log
+    expect parse(write(log)) == log
   }
 }

@@ -1,6 +1,6 @@
 // Generated rows, with any cells of times before the name, and any notes after it.
 import unicode
-import /src/logbook { parse }
+import /src/log_text { parse }
 import ./helpers { Lead, cell_quotings, in_quotes, one_mention_of, row_quotings }
 
 table Mark  | text: Str {

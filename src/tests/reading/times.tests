@@ -1,6 +1,6 @@
 // Which words before a name are a time, and which of those times are passed over.
 import unicode
-import /src/logbook { BadLine, parse }
+import /src/log_text { BadLine, parse }
 import ./helpers { Lead, name_after_date, reread }
 
 test "a time of day is ignored" {

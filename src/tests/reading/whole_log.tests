@@ -1,11 +1,12 @@
 // What a log's rows add up to, and which logs are refused.
 import time { Date }
-import /src/logbook { BadLine, EmptyLog, parse }
+import /src/log_text { BadLine, parse, write }
+import /src/logbook { EmptyLog }
 import ./helpers { cell_quotings, reread, row_quotings }
 
 test "lines may come in any order, among comments and blank lines" {
   log = parse("# calls\n2026-03-04 Bo\n\n2026-01-02 Ann Lee\n2026-03-01 Ann Lee")
-  expect log.text() == "2026-01-02 Ann Lee\n2026-03-01 Ann Lee\n2026-03-04 Bo\n"
+  expect write(log) == "2026-01-02 Ann Lee\n2026-03-01 Ann Lee\n2026-03-04 Bo\n"
   expect log.subjects.map(subject => subject.name) == ["Ann Lee", "Bo"]
   expect "{Date.from_day_number(log.first_day())}" == "2026-01-02"
   expect "{Date.from_day_number(log.last_day())}" == "2026-03-04"
