@@ -1,7 +1,9 @@
 // Reads and writes a log, which has a row such as `2026-03-04 Ann` for each mention.
+//
+// A row is a date, any times and empty cells, a name, and then any other cells, which are ignored.
 import time { Date }
 import unicode
-import ./cells
+import ./cells { Place }
 import ./lines
 import ./logbook { Logbook, Mention }
 import ./time_of_day
@@ -13,8 +15,6 @@ pub table Mistake | message: Str {
 }
 
 pub data BadLine { number: Int, mistake: Mistake }
-
-const separators = ascii_set(" \t,;\n")  // The last is cells.quote_end.
 
 // Reads a whole log. One bad line refuses it, since a skipped mention could invent a silence.
 pub fn parse(source: [u8]) -> Logbook {
@@ -29,49 +29,50 @@ pub fn parse(source: [u8]) -> Logbook {
 }
 
 // Whether this is a spreadsheet's row of headings, such as `date,name`.
-fn is_heading(line: Str) -> Bool { first_field(line).0.equals_no_case_ascii("date") }
+fn is_heading(row: Str) -> Bool { cells.split_first_word(row).0.equals_no_case_ascii("date") }
 
-fn parse_mention(line: Str) -> Mention {
-  (date, after_date) = split_date(line) else fail Mistake.bad_date
-  name_onward = skip_times(line, after_date)
-  name = unicode.words(cells.read_at(line, line.size - name_onward.size)).join(" ")
+fn parse_mention(row: Str) -> Mention {
+  (date, after_date) = split_date(row) else fail Mistake.bad_date
+  name = unicode.words(find_name(after_date).read_value()).join(" ")
   if name.is_empty() { fail Mistake.no_name }
   Mention { day: date.day_number(), name }
 }
 
-// Passes over the times and the empty cells between a line's date and its name.
-fn skip_times(line: Str, after_date: Str) -> Str {
-  var rest = cells.skip_empty(after_date), is_first = true
-  while time_of_day.skip_cell(rest) is some(after) {
-    next = cells.skip_empty(after)
-    is_before_name = if cells.is_whole(line, line.size - rest.size, line.size - after.size) {
-      not next.is_empty()
-    } else {
-      // Only the first time may share its cell, as in `9:30 Ann`. A later one begins the name.
-      is_first and not cells.trim_separators(after).is_empty()
-    }
-
-    if not is_before_name { break }
-    rest = next
-    is_first = false
-  }
-
-  rest
-}
-
-// Splits a line at its first run of separators.
-fn first_field(line: Str) -> (Str, Str) {
-  end = line.find_in(separators) else line.size
-  (line[..end], line[line.skip(end, separators)..])
-}
-
 // Reads 2026-03-04, or the date of 2026-03-04T09:30:00Z as it's written, whatever its time zone.
-// Returns it with the fields that follow.
-fn split_date(line: Str) -> (Date, Str)? {
-  (stamp, rest) = first_field(line)
+// Returns it with the rest of the row.
+fn split_date(row: Str) -> (Date, Str)? {
+  (stamp, rest) = cells.split_first_word(row)
   at = stamp.find('T') else return (try Date.parse(stamp), rest)
   date = try Date.parse(stamp[..at])
-  (date, try time_of_day.skip(line[at + 1..]))
+  (date, try time_of_day.skip_unquoted(row[at + 1..]))
+}
+
+// Passes over the times and the empty cells between a row's date and its name.
+fn find_name(after_date: Str) -> Place {
+  first = cells.next_value(after_date)
+  var place = skip_first_time(first) else return first
+  while skip_later_time(place) is some(next) { place = next }
+  place
+}
+
+// The first time may share its cell with the name, as in `9:30 Ann`. If it's all that the row has,
+// it's the name.
+fn skip_first_time(place: Place) -> Place? {
+  after = try time_of_day.skip(place.rest)
+  if place.fills_cell(after) { return value_after_time(after) }
+  if cells.has_only_separators(after) { none } else { cells.next_value(after) }
+}
+
+// A later time needs a cell to itself. Otherwise it begins the name, as in `9:30 7pm club`.
+fn skip_later_time(place: Place) -> Place? {
+  after = try time_of_day.skip(place.rest)
+  if place.fills_cell(after) { value_after_time(after) } else { none }
+}
+
+// Returns none if only empty cells follow a time's cell, since the time is then the name.
+fn value_after_time(after: Str) -> Place? {
+  next = cells.next_value(after)
+  if next.rest.is_empty() { none } else { next }
 }
 
 // Writes the log in the form that `parse` reads, in order of date.

@@ -2,25 +2,23 @@
 //
 // Each `skip` function returns the text that follows, or none if the text begins with something
 // else.
-import unicode
 import ./cells
 
 const clock_bytes = ascii_set("0123456789:.+-Z")
 const meridiems: List<Text> = ["am", "pm", "a.m.", "p.m."]
 const zone_names: List<Text> = ["Z", "UTC", "GMT"]
 
-// Skips a time that has no quotes, and the separators after it.
-pub fn skip(text: Str) -> Str? { cells.skip_separators(try skip_parts(text)) }
-
-// Skips a time that stands apart, but not the separators after it. If it's quoted, it has to fill
-// the quotes, or else they hold a name, such as "7pm club" or "10:15"" single".
-pub fn skip_cell(text: Str) -> Str? {
-  if cells.split_quoted(text) is some((inside, after)) {
-    return if skip_parts(inside) == "" { after } else { none }
-  }
-
+// Skips a time that has no quotes. It has to end its word.
+pub fn skip_unquoted(text: Str) -> Str? {
   rest = try skip_parts(text)
-  if cells.skip_separators(rest) is none { none } else { rest }
+  if cells.is_word_end(rest) { rest } else { none }
+}
+
+// Skips a time, with or without quotes. If it's quoted, it has to fill the quotes, or else they
+// hold a name, such as "7pm club" or "10:15"" single".
+pub fn skip(text: Str) -> Str? {
+  (inside, after) = cells.split_quoted(text) else return skip_unquoted(text)
+  if skip_parts(inside) == "" { after } else { none }
 }
 
 // Skips a clock time or a bare hour, then am or pm, which a bare hour needs, and then any zone.
@@ -47,13 +45,13 @@ fn is_bare_hour(clock: Str) -> Bool {
 }
 
 fn skip_meridiem(text: Str) -> Str? {
-  (word, rest) = split_word(trim_spaces(text))
+  (word, rest) = cells.split_word(cells.split_spaces(text).1)
   if meridiems.any(meridiem => word.equals_no_case_ascii(meridiem)) { rest } else { none }
 }
 
 fn skip_zone(text: Str) -> Str? {
-  (spaces, zone_onward) = unicode.split_prefix_where(text, is_space)
-  (word, rest) = split_word(zone_onward)
+  (spaces, zone_onward) = cells.split_spaces(text)
+  (word, rest) = cells.split_word(zone_onward)
   if not spaces.is_empty() and is_zone(word) { rest } else { none }
 }
 
@@ -62,15 +60,4 @@ fn is_zone(word: Str) -> Bool {
     ['+' | '-', a, b, c, d] | ['+' | '-', a, b, ':', c, d] => [a, b, c, d].all(n => n.is_digit())
     else => zone_names.any(name => name == word)
   }
-}
-
-fn split_word(text: Str) -> (Str, Str) {
-  unicode.split_prefix_where(text, char => not cells.is_separator(char))
-}
-
-fn trim_spaces(text: Str) -> Str { unicode.split_prefix_where(text, is_space).1 }
-
-// A space may come inside a time, even a no-break one. The other separators end it.
-fn is_space(char: Char) -> Bool {
-  char.is_space() and char != '\t' and char != Char(cells.quote_end)
 }
