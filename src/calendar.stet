@@ -32,7 +32,7 @@ pub fn draw(batik: Batik, width: F64) -> Html {
   }
 
   for place, month in months {
-    text = label(month, place, months.size) else continue
+    text = month_caption(month, place, months.size) else continue
     parts.push("""
       <text x="{number(left + slot * (F64(place) + 0.5))}" y="90" font-size="18">{text}</text>
       """)
@@ -44,7 +44,7 @@ pub fn draw(batik: Batik, width: F64) -> Html {
 }
 
 // Names every month if there's room, and otherwise marks the start of some years.
-fn label(month: YearMonth, place: Size, month_count: Size) -> Text? {
+fn month_caption(month: YearMonth, place: Size, month_count: Size) -> Text? {
   if month_count <= 26 {
     starts_year = month.month == 1 and place > 0
     return if starts_year { "{month.year}" } else { "{key.short_month(month.month)}" }

@@ -8,7 +8,7 @@ import unicode
 import ./cracks { Days }
 import ./lines
 import ./logbook { Logbook, Mention, Subject }
-import ./names { name_key }
+import ./names { match_key }
 
 pub data Settings {
   patience: Days? = none,
@@ -28,7 +28,7 @@ pub type Cast {
 
 pub fn Cast.new() -> Cast { Cast { members: [], spellings: Map(), used_colors: Set() } }
 
-fn Cast.position_of(self, name: Str) -> Size? { @spellings.get(name_key(name)) }
+fn Cast.position_of(self, name: Str) -> Size? { @spellings.get(match_key(name)) }
 
 pub fn Cast.hide_others(edit self) { @others.is_hidden = true }
 
@@ -78,7 +78,7 @@ pub fn Cast.respell(self, log: Logbook) -> Logbook {
   prove every merged in gathered.subjects {
     every day in merged.days {
       any mention in renamed {
-        name_key(mention.name) == name_key(merged.name) and mention.day == day
+        match_key(mention.name) == match_key(merged.name) and mention.day == day
       }
     }
   }
@@ -87,7 +87,7 @@ pub fn Cast.respell(self, log: Logbook) -> Logbook {
 }
 
 spec fn Cast.is_spelled_as(self, subject: Subject, merged: Subject) -> Bool {
-  name_key(@spelling_of(subject.name)) == name_key(merged.name)
+  match_key(@spelling_of(subject.name)) == match_key(merged.name)
 }
 
 // Returns the names that the log doesn't mention under any of their spellings.
@@ -154,7 +154,7 @@ fn Cast.add(edit self, line: Line) {
   edit settings = @members[position].settings
   match line {
     :name(spelling) | :also(spelling) => {
-      key = name_key(spelling)
+      key = match_key(spelling)
       if @spellings.has(key) { fail Mistake.used_spelling }
       @spellings[key] = position
     }

@@ -50,12 +50,12 @@ fn centers(rows: [Size]) -> List<Point> {
   points
 }
 
-pub fn draw(batik: Batik, names: [FaceLabel], width: F64, seed: Int) -> Html {
+pub fn draw(batik: Batik, face_labels: [FaceLabel], width: F64, seed: Int) -> Html {
   rows = row_sizes(batik.faces.size)
   var portraits = List<Html>()
   for id, center in centers(rows) {
     portraits.push("""
-      <g class="face" transform="translate({pair(center)})">{portrait(batik, id, names[id].under_face, seed)}</g>
+      <g class="face" transform="translate({pair(center)})">{portrait(batik, id, face_labels[id].under_face, seed)}</g>
 
       """)
   }

@@ -27,7 +27,7 @@ pub fn height(batik: Batik, width: F64) -> F64 {
   F64(face_count.ceil_div(column_count(face_count))) * row_height(batik) * scale(face_count, width)
 }
 
-pub fn draw(batik: Batik, names: [FaceLabel], width: F64) -> Html {
+pub fn draw(batik: Batik, face_labels: [FaceLabel], width: F64) -> Html {
   faces = batik.faces
   spacing = row_height(batik)
   columns = column_count(faces.size)
@@ -35,7 +35,7 @@ pub fn draw(batik: Batik, names: [FaceLabel], width: F64) -> Html {
   for place, face in faces {
     x = F64(place % columns) * column_width
     y = F64(place / columns) * spacing
-    name = lettering.set(names[place].in_key, size: 20, room: column_width - 46.0)
+    name = lettering.set(face_labels[place].in_key, size: 20, room: column_width - 46.0)
     entries.push("""
       <g class="entry" transform="translate({number(x)} {number(y)})">{drawing.swatch(at(12, 24), 10, face.color)}
       <text x="34" y="20" font-size="{number(name.size)}">{name.text}</text>

@@ -2,7 +2,7 @@
 import markup
 import unicode
 import ./lettering
-import ./names { name_key }
+import ./names { match_key }
 
 const face_columns = 26
 const key_columns = 34
@@ -83,16 +83,16 @@ fn cut_apart(full_names: [Text], columns: Int) -> List<Cut> {
   }
 
   var cuts = full_names.map(name => Cut { text: lettering.cut(name, columns) })
-  spec plain = cuts
+  spec end_cuts = cuts
   groups = lookalikes(cuts)
   recut = Set.of(groups.flat_map(ids => ids))
   for ids in groups {
-    invariant cuts.size == plain.size
-    invariant every id, cut in cuts { recut.has(id) or cut.text == plain[id].text }
+    invariant cuts.size == end_cuts.size
+    invariant every id, cut in cuts { recut.has(id) or cut.text == end_cuts[id].text }
 
     for at, fork in forks(ids.map(id => full_names[id])) {
-      invariant cuts.size == plain.size
-      invariant every id, cut in cuts { recut.has(id) or cut.text == plain[id].text }
+      invariant cuts.size == end_cuts.size
+      invariant every id, cut in cuts { recut.has(id) or cut.text == end_cuts[id].text }
 
       cuts[ids[at]] = Cut { text: cut_around(full_names[ids[at]], fork, columns), fork }
     }
@@ -118,7 +118,7 @@ fn lookalikes(cuts: [Cut]) -> List<List<Int>> {
 
 // Returns each name's fork. In sorted order, the name that's most like one is next to it.
 fn forks(full_names: [Text]) -> List<Size> {
-  spelled = full_names.map(name => unicode.graphemes(name).map(letter => name_key(look(letter))))
+  spelled = full_names.map(name => unicode.graphemes(name).map(letter => match_key(look(letter))))
   order = List.filled_by(spelled.size, id => id).sorted_by(id => spelled[id][..])
   var found: List<Size> = List.filled(spelled.size, 0)
   for at in 1..order.size {
@@ -156,7 +156,7 @@ fn last_words(text: Str, columns: Int) -> Text {
 
 // Texts that have the same look can't be told apart on paper.
 fn look(text: Str) -> Text {
-  printed: Html = "{unicode.nfc(names.plain(text))}"
+  printed: Html = "{unicode.nfc(names.straighten(text))}"
   var seen = "", can_join = false
   for char in printed.xml().chars {
     if char.is_unsafe_to_print() or (unicode.is_default_ignorable(char) and not can_join) {

@@ -1,9 +1,10 @@
 // Fits a title or a name into its place on the poster.
 import unicode
 
-pub type Label { pub readonly text: Text, pub readonly size: F64 }
+// One line of text, and the size of type that it's set in.
+pub type Line { pub readonly text: Text, pub readonly size: F64 }
 
-pub fn fit(text: Str, columns: Int, size: F64, room: F64) -> Label {
+pub fn fit(text: Str, columns: Int, size: F64, room: F64) -> Line {
   set(cut(text, columns), size, room)
 }
 
@@ -12,10 +13,10 @@ pub fn cut(text: Str, columns: Int) -> Text {
   unicode.truncate(unicode.words(text).join(" "), columns)
 }
 
-// Sets a line in `size`, or smaller if it would then be wider than `room`.
-pub fn set(line: Str, size: F64, room: F64) -> Label {
-  ems = unicode.graphemes(line).map(letter => width_in_ems(letter)).sum()
-  Label { text: line, size: if ems * size > room { room / ems } else { size } }
+// Sets text in `size`, or smaller if it would then be wider than `room`.
+pub fn set(text: Str, size: F64, room: F64) -> Line {
+  ems = unicode.graphemes(text).map(letter => width_in_ems(letter)).sum()
+  Line { text, size: if ems * size > room { room / ems } else { size } }
 }
 
 const narrow_letters = " ',./:;!()-’·Ifijlrt"
@@ -32,6 +33,6 @@ fn width_in_ems(letter: Str) -> F64 {
   if unicode.is_lower(base) or base.is_digit() { 0.58 } else { 0.8 }
 }
 
-expect fit("The voice\tin the fog", 12, 20, 200) == Label { text: "The voice i…", size: 20 }
-expect fit("", 12, 20, 200) == Label { text: "", size: 20 }
-expect fit("ANNA", 12, 20, 32) == Label { text: "ANNA", size: 10 }
+expect fit("The voice\tin the fog", 12, 20, 200) == Line { text: "The voice i…", size: 20 }
+expect fit("", 12, 20, 200) == Line { text: "", size: 20 }
+expect fit("ANNA", 12, 20, 32) == Line { text: "ANNA", size: 10 }

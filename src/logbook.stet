@@ -1,6 +1,6 @@
 // Gathers a log's mentions under their names.
 import time { DayNumber }
-import ./names { name_key }
+import ./names { match_key }
 
 // Everything that the log says about one name. A day is listed once for each mention.
 pub data Subject { name: Text, days: MentionDays }
@@ -22,14 +22,16 @@ pub fn gather(take mentions: List<Mention>) -> Logbook {
   claim if succeeds {
     every mention in old mentions {
       any subject in result.subjects {
-        name_key(subject.name) == name_key(mention.name) and subject.days.has(mention.day)
+        match_key(subject.name) == match_key(mention.name) and subject.days.has(mention.day)
       }
     }
   }
 
   claim if succeeds {
     every i, subject in result.subjects {
-      every j in 0..i { name_key(subject.name) != name_key(result.subjects[j].name) }
+      every j in 0..i {
+        match_key(subject.name) != match_key(result.subjects[j].name)
+      }
     }
   }
 
@@ -39,7 +41,7 @@ pub fn gather(take mentions: List<Mention>) -> Logbook {
       is_permutation(
         subject.days,
         (old mentions)
-          .filter(mention => name_key(mention.name) == name_key(subject.name))
+          .filter(mention => match_key(mention.name) == match_key(subject.name))
           .map(mention => mention.day),
       )
     }
@@ -48,10 +50,10 @@ pub fn gather(take mentions: List<Mention>) -> Logbook {
   if mentions.is_empty() { fail EmptyLog {} }
   mentions.sort_by(mention => (mention.day, mention.name[..]))
 
-  groups = mentions.group_by(mention => name_key(mention.name))
+  groups = mentions.group_by(mention => match_key(mention.name))
   spec entries = groups.entry_list()
   prove every entry in entries {
-    identical(entry.value, mentions.filter(mention => name_key(mention.name) == entry.key))
+    identical(entry.value, mentions.filter(mention => match_key(mention.name) == entry.key))
   }
 
   var subjects = List<Subject>()
@@ -68,13 +70,13 @@ pub fn gather(take mentions: List<Mention>) -> Logbook {
   prove subjects.size == entries.size
   prove every mention in mentions {
     any entry in entries {
-      entry.key == name_key(mention.name) and entry.value.has(mention)
+      entry.key == match_key(mention.name) and entry.value.has(mention)
     }
   }
 
   prove every mention in mentions {
     any subject in subjects {
-      name_key(subject.name) == name_key(mention.name) and subject.days.has(mention.day)
+      match_key(subject.name) == match_key(mention.name) and subject.days.has(mention.day)
     }
   }
 
@@ -82,14 +84,14 @@ pub fn gather(take mentions: List<Mention>) -> Logbook {
     is_permutation(
       subject.days,
       (old mentions)
-        .filter(mention => name_key(mention.name) == name_key(subject.name))
+        .filter(mention => match_key(mention.name) == match_key(subject.name))
         .map(mention => mention.day),
     )
   } by {
-    permutation_filter(mentions, old mentions, mention => name_key(mention.name) == entries[i].key)
+    permutation_filter(mentions, old mentions, mention => match_key(mention.name) == entries[i].key)
     permutation_map(
       entries[i].value,
-      (old mentions).filter(mention => name_key(mention.name) == entries[i].key),
+      (old mentions).filter(mention => match_key(mention.name) == entries[i].key),
       mention => mention.day,
     )
   }

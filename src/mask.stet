@@ -3,8 +3,8 @@
 import fnv
 import math { tau }
 import random { Rng }
-import unicode
 import ./drawing { Point, at, pair }
+import ./names
 
 pub data Eye { center: Point, half_width: F64, tilt: F64 }
 
@@ -24,10 +24,9 @@ pub data Mask {
   lean: F64,  // In degrees.
 }
 
-// A spelling always gets the same face from one seed, whatever else is in the log. Going by
-// names.name_key would remodel the faces of old posters that have a curly apostrophe or an emoji.
+// A spelling always gets the same face from one seed, whatever else is in the log.
 pub fn generator(name: Str, seed: Int) -> Rng {
-  random.stream(fnv.hash_64(unicode.name_key(name)), seed)
+  random.stream(fnv.hash_64(names.shape_key(name)), seed)
 }
 
 pub fn uniform(edit rng: Rng, low: F64, high: F64) -> F64 { low + (high - low) * rng.float() }

@@ -18,20 +18,20 @@ pub fn draw(batik: Batik, title: Str, seed: Int) -> Text {
   baths_top = heading_height + gallery.height(batik.faces.size, inner_width) + 25.0
   key_top = baths_top + 50.0 + calendar.height
   height = (key_top + 50.0 + key.height(batik, inner_width) + 95.0).ceil()
-  names = labels.choose(batik.faces.map(face => face.name))
+  face_labels = labels.choose(batik.faces.map(face => face.name))
   svg: Html = """
     <svg xmlns="http://www.w3.org/2000/svg" viewBox="0 0 {width} {height}" font-family="Georgia, 'Liberation Serif', 'Times New Roman', serif" fill="#e6e2bd">
     <title>{title}</title>
     {cloth.ground(batik, width, height)}
     {heading(batik, title)}
-    <g transform="translate({margin} {heading_height})">{gallery.draw(batik, names, inner_width, seed)}</g>
+    <g transform="translate({margin} {heading_height})">{gallery.draw(batik, face_labels, inner_width, seed)}</g>
     <g transform="translate({margin} {number(baths_top)})">
     {caption("The dye baths", bath_rule(batik))}
     <g transform="translate(0 46)">{calendar.draw(batik, inner_width)}</g>
     </g>
     <g transform="translate({margin} {number(key_top)})">
     {caption("The worst fractures", crack_rule(batik))}
-    <g transform="translate(0 50)">{key.draw(batik, names, inner_width)}</g>
+    <g transform="translate(0 50)">{key.draw(batik, face_labels, inner_width)}</g>
     </g>
     {cloth.light(width, height)}
     </svg>
