@@ -4,10 +4,18 @@ import unicode
 import ./lettering
 import ./names { match_key }
 
-const face_columns = 26
-const key_columns = 34
+// The places where a face's name is printed.
+table Place  | columns: Int {
+  under_face | 26
+  in_key     | 34
+}
 
 pub data FaceLabel { under_face: Text, in_key: Text }
+
+// Two labels can't be told apart in some place if they have any of these in common.
+fn FaceLabel.looks(self) -> List<(Place, Text)> {
+  [(:under_face, look(@under_face)), (:in_key, look(@in_key))]
+}
 
 // Returns a label for each name. Those that no cut tells apart are numbered, in the faces' order.
 pub fn choose(full_names: [Text]) -> List<FaceLabel> {
@@ -20,54 +28,96 @@ pub fn choose(full_names: [Text]) -> List<FaceLabel> {
     }
   }
 
-  under_faces = cut_apart(full_names, face_columns)
-  in_key = cut_apart(full_names, key_columns)
+  drafts = draft_labels(full_names)
 
   // A number mustn't make a label into one that another face has, such as a real "Ann (1)".
-  var taken_under_faces = Set.of(under_faces.map(cut => look(cut.text)))
-  var taken_in_key = Set.of(in_key.map(cut => look(cut.text)))
-  var labels = List<FaceLabel>(), number = 0
-  for id, name in full_names {
-    invariant every cut in under_faces { taken_under_faces.has(look(cut.text)) }
-    invariant every cut in in_key { taken_in_key.has(look(cut.text)) }
-    invariant every label in labels {
-      taken_under_faces.has(look(label.under_face)) and taken_in_key.has(look(label.in_key))
-    }
+  var numbering = Numbering {}
+  for id, draft in drafts {
+    invariant every other in drafts[..id] { numbering.has_taken(other.label) }
+
+    numbering.reserve(draft.label)
+  }
+
+  var labels = List<FaceLabel>()
+  for id, draft in drafts {
+    invariant labels.size == id
+    invariant every other in drafts { numbering.has_taken(other.label) }
+    invariant every label in labels { numbering.has_taken(label) }
 
     // No label so far is like one that a later face will have without a number.
     invariant every label in labels {
-      every later in id..full_names.size {
-        under_faces[later].needs_number
-          or in_key[later].needs_number
-          or (look(label.under_face) != look(under_faces[later].text)
-            and look(label.in_key) != look(in_key[later].text))
+      every later in id..drafts.size {
+        drafts[later].needs_number or are_distinct(label, drafts[later].label)
       }
     }
 
-    var label = FaceLabel { under_face: under_faces[id].text, in_key: in_key[id].text }
-    if under_faces[id].needs_number or in_key[id].needs_number {
-      fork = max(under_faces[id].fork, in_key[id].fork)
-      while taken_under_faces.has(look(label.under_face)) or taken_in_key.has(look(label.in_key)) {
-        number += 1
-        label = FaceLabel {
-          under_face: numbered(name, fork, number, face_columns),
-          in_key: numbered(name, fork, number, key_columns),
-        }
+    labels.push(
+      if draft.needs_number {
+        numbering.next_label(full_names[id], draft.fork)
+      } else {
+        draft.label
       }
-
-      taken_under_faces.add(look(label.under_face))
-      taken_in_key.add(look(label.in_key))
-    }
-
-    labels.push(label)
+    )
   }
 
   labels
 }
 
-fn numbered(name: Str, fork: Size, number: Int, columns: Int) -> Text {
+spec fn are_distinct(one: FaceLabel, other: FaceLabel) -> Bool {
+  look(one.under_face) != look(other.under_face) and look(one.in_key) != look(other.in_key)
+}
+
+// A face's label before any number is added. If either place needs a number, both get it.
+data Draft { label: FaceLabel, fork: Size, needs_number: Bool }
+
+fn draft_labels(full_names: [Text]) -> List<Draft> {
+  claim result.size == full_names.size
+  claim every id, draft in result {
+    every other in result[..id] {
+      draft.needs_number or other.needs_number or are_distinct(draft.label, other.label)
+    }
+  }
+
+  under_faces = cut_apart(full_names, Place.under_face.columns)
+  in_key = cut_apart(full_names, Place.in_key.columns)
+  List.filled_by(full_names.size, id => Draft {
+    label: FaceLabel { under_face: under_faces[id].text, in_key: in_key[id].text },
+    fork: max(under_faces[id].fork, in_key[id].fork),
+    needs_number: under_faces[id].needs_number or in_key[id].needs_number,
+  })
+}
+
+// Hands out numbers in order, passing over any that would give a look that's taken.
+type Numbering { taken: Set<(Place, Text)> = Set(), last_number: Int = 0 }
+
+spec fn Numbering.has_taken(self, label: FaceLabel) -> Bool {
+  @taken.has((:under_face, look(label.under_face))) and @taken.has((:in_key, look(label.in_key)))
+}
+
+fn Numbering.reserve(edit self, label: FaceLabel) { @taken.extend(label.looks()) }
+
+fn Numbering.next_label(edit self, name: Str, fork: Size) -> FaceLabel {
+  claim @has_taken(result)
+  claim every other: FaceLabel {
+    if (old self).has_taken(other) { @has_taken(other) and are_distinct(result, other) }
+  }
+
+  loop {
+    @last_number += 1
+    label = FaceLabel {
+      under_face: numbered(name, fork, @last_number, :under_face),
+      in_key: numbered(name, fork, @last_number, :in_key),
+    }
+
+    if label.looks().any(seen => @taken.has(seen)) { continue }
+    @reserve(label)
+    return label
+  }
+}
+
+fn numbered(name: Str, fork: Size, number: Int, place: Place) -> Text {
   ending = " ({number})"
-  cut_around(name, fork, columns - ending.size) + ending
+  cut_around(name, fork, place.columns - ending.size) + ending
 }
 
 // A name's fork is its first letter that differs from the name that's most like it.
@@ -140,6 +190,9 @@ fn cut_around(name: Str, fork: Size, columns: Int) -> Text {
   if unicode.display_width(name) <= columns { return name }
   letters = unicode.graphemes(name).list()
   onward = letters[fork..].join("")
+
+  // The part around the fork is what tells the faces apart, so it may have most of the line. The
+  // other third is kept for the name's beginning, which is what a reader knows it by.
   room = columns * 2 / 3
 
   // What leads up to the fork has half of the room, or more if the name ends soon after.
