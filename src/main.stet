@@ -1,10 +1,12 @@
 // silence [LOG] [--cast FILE] [--year YYYY] [-o POSTER]
 //
 // Reads the log, or invents one, and writes the poster. Only this module touches files.
+part log_source, saving
+
 import cli
 import io
 import system
-import ./batik { Batik }
+import ./batik
 import ./cast { Cast }
 import ./cracks { Days }
 import ./lighthouse
@@ -60,12 +62,8 @@ fn read_cast(options: Options) -> Cast {
   parsed
 }
 
-fn read_log(file: cli.FileOrDash, out: Path?) -> Logbook {
-  source = read_source(file, out) catch io.Error(e) {
-    fail Failure { exit_code: 2, message: "{e}" }
-  }
-
-  log_text.parse(source) catch e {
+fn parse_log(contents: [u8]) -> Logbook {
+  log_text.parse(contents) catch e {
     message = match e {
       BadLine(line) => "line {line.number}: {line.mistake.message}"
       EmptyLog(_) => "the log has no entries"
@@ -75,80 +73,45 @@ fn read_log(file: cli.FileOrDash, out: Path?) -> Logbook {
   }
 }
 
-// Standard input may be a file too, as in `silence - < calls`, and --out mustn't replace it.
-fn read_source(file: cli.FileOrDash, out: Path?) -> List<u8> {
-  if file.path() is some(path) {
-    if io.stat(path) is some(log) { refuse_to_overwrite(log, out) }
-    return io.reader(path).read_all()
-  }
-
-  redirected = io.open_stdin() else return io.read_stdin()
-  refuse_to_overwrite(redirected.stat(), out)
-  redirected.read_all()
-}
-
-fn refuse_to_overwrite(log: io.Stat, out: Path?) {
-  if out is some(path) and io.stat(path) is some(target) and target.is_same_file(log) {
-    fail Failure { exit_code: 2, message: "--out would overwrite the log" }
+fn warn_of_unmentioned(log: Logbook, cast: Cast) {
+  for name in cast.unmentioned(log) {
+    Log.line("silence: warning: the log never mentions {system.unquoted_line(name)}")
   }
 }
 
-// These are added to and never replaced, even if the shell has pointed them at a file.
-const standard_streams: List<Text> = [
-  "/dev/stdout", "/dev/fd/1", "/proc/self/fd/1", "/dev/stderr", "/dev/fd/2", "/proc/self/fd/2",
-]
-
-// Whether writing here can lose nothing but an old poster.
-fn is_safe_to_write(out: Path?) -> Bool {
-  path = out else return true
-  if standard_streams.has(path.display()) { return true }
-  target = io.stat(path) else return true
-  if target.kind is not :file { return true }
-
-  opening = io.open(path).reader(max_bytes: "<svg".size).read_all() catch _ { return false }
-  opening.is_empty() or opening.starts_with("<svg")
+fn choose_lineup(log: Logbook, cast: Cast, options: Options) -> Lineup {
+  whole = Lineup(log, cast) catch _ { fail no_faces("every name in the log is hidden") }
+  year = options.year else return whole
+  whole.in_year(year) catch _ { fail no_faces("{year} has no mentions, or only hidden ones") }
 }
 
-fn save(out: Path?, output: Str) {
-  if not is_safe_to_write(out) {
-    fail Failure { exit_code: 2, message: "--out won't overwrite what isn't a poster" }
-  }
-
-  io.save_or_print(out, add => add(output))
+fn no_faces(reason: Str) -> Failure {
+  Failure { exit_code: 1, message: "no faces are left, since {reason}" }
 }
 
 fn default_title(options: Options) -> Text {
   if options.log is none { "The Keeper’s Final Year" } else { "Where the Silence Cracked" }
 }
 
-fn make_batik(log: Logbook, cast: Cast, options: Options) -> Batik {
-  for name in cast.unmentioned(log) {
-    Log.line("silence: warning: the log never mentions {system.unquoted_line(name)}")
-  }
-
-  whole = Lineup(log, cast) catch _ {
-    fail Failure {
-      exit_code: 1,
-      message: "no faces are left, since every name in the log is hidden",
-    }
-  }
-
-  year = options.year else return batik.make(whole, options.silence)
-  lineup = whole.in_year(year) catch _ {
-    fail Failure {
-      exit_code: 1,
-      message: "no faces are left, since {year} has no mentions, or only hidden ones",
-    }
-  }
-
-  batik.make(lineup, options.silence)
+fn story_or_poster(lineup: Lineup, options: Options) -> Text {
+  made = batik.make(lineup, options.silence)
+  if options.print_story { return story.text(made) }
+  poster.draw(made, options.title else default_title(options), options.seed)
 }
 
 fn run(options: Options) {
   out = options.out?.path()
   cast = read_cast(options)
   log = if options.log is some(file) {
-    read_log(file, out)
+    contents = {
+      source = LogSource(file)
+      refuse_to_overwrite_log(source, out)
+      source.read_all()
+    } catch io.Error(e) {
+      fail Failure { exit_code: 2, message: "{e}" }
+    }
+
+    parse_log(contents)
   } else {
     Log.line("silence: no log was named, so the keeper's is used (- reads standard input)")
     lighthouse.final_year(options.seed)
@@ -156,11 +119,9 @@ fn run(options: Options) {
 
   output = if options.print_log {
     log_text.write(log)
-  } else if options.print_story {
-    story.text(make_batik(log, cast, options))
   } else {
-    title = options.title else default_title(options)
-    poster.draw(make_batik(log, cast, options), title, options.seed)
+    warn_of_unmentioned(log, cast)
+    story_or_poster(choose_lineup(log, cast, options), options)
   }
 
   save(out, output) catch io.Error(e) {

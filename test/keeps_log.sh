@@ -57,3 +57,10 @@ for way in named redirected device piped shared invented; do
     done
   done
 done
+
+# Nor is a poster added to its end, though a standard stream is otherwise safe to write to.
+way=named log=calls out=/dev/stdout option=
+code=0
+"$PROGRAM" calls -o /dev/stdout >> calls 2> err || code=$?
+cmp -s calls original || complain 'the log was added to'
+[ "$code" = 2 ] && grep -q 'would overwrite the log' err || complain "exit code $code"
