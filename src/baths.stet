@@ -1,7 +1,8 @@
 // Turns the log's months into dye baths.
 part proofs/baths, proofs/years
 
-import time { Date, DayNumber, YearMonth }
+import time { DayNumber }
+import ./dates { month_of }
 import ./lineup { Character, Lineup }
 import ./years { Year }
 
@@ -63,13 +64,6 @@ spec fn wins_tie(bath: Bath, winner: [DayNumber], rival: [DayNumber], rival_id: 
       }
     }
   }
-}
-
-fn month_of(day: DayNumber) -> YearMonth {
-  spec date = time.date_of_epoch_day(day)
-  claim result.year == date.year and result.month == date.month
-
-  Date.from_day_number(day).year_month()
 }
 
 fn entries_in_order(characters: [Character]) -> List<Entry> {

@@ -1,3 +1,4 @@
+import time { Date }
 import ./log_text
 
 fn described(source: Str) -> List<Text> {

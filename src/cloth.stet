@@ -2,8 +2,8 @@
 //
 // Real batik is crackled all over. This cloth isn't, since every crack has to stand for a gap.
 import markup
-import time { Date, DayNumber, YearMonth }
 import ./batik { Batik }
+import ./dates { month_of }
 import ./drawing { number }
 
 const patterns: Html = embed "cloth.svg"
@@ -33,8 +33,6 @@ pub fn ground(batik: Batik, width: F64, height: F64) -> Html {
     {hem(width, height)}
     """
 }
-
-fn month_of(day: DayNumber) -> YearMonth { Date.from_day_number(day).year_month() }
 
 // A border of wax lines and dots, as drawn by an unsteady hand.
 fn hem(width: F64, height: F64) -> Html {

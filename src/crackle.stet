@@ -5,7 +5,6 @@ import random { Rng }
 import ./batik { Batik, Face }
 import ./cracks { Crack, Days }
 import ./drawing { Point, number, pair }
-import ./key
 import ./mask { Mask }
 import ./stains
 import ./veins { Edge, Field }
@@ -56,7 +55,7 @@ fn draw_crack(batik: Batik, crack: Crack, edit field: Field) -> Html {
   }
 
   """
-    <g class="crack"><title>{key.describe(crack)}</title>{stretches}</g>
+    <g class="crack"><title>{crack.describe()}</title>{stretches}</g>
 
     """
 }

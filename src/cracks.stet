@@ -1,5 +1,6 @@
 // Finds the cracks in one name's wax, and says how far each of them runs.
 import time { DayNumber }
+import ./dates
 import ./logbook { MentionDays }
 
 const calendar_days = 3_652_425  // From the year 0 to the year 9999.
@@ -12,6 +13,12 @@ pub data Crack { first: DayNumber, opened: DayNumber, last: DayNumber, is_sealed
   where first <= opened <= last
 
 pub fn Crack.days(self) -> Days { @last - @first + 1 }
+
+// Says, for example, "9 Mar – 2 May 1911 · 55 days, sealed".
+pub fn Crack.describe(self) -> Text {
+  state = if @is_sealed { "sealed" } else { "still open" }
+  "{dates.range_in_words(@first, @last)} · {@days().with_noun("day", "days")}, {state}"
+}
 
 // Returns a crack for each run of at least `patience` days without a mention, in order of date.
 // Time starts with the name's first mention, and stops after the day `end`. A silence that was over

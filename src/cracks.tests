@@ -23,6 +23,15 @@ test "the worst crack is the longest, and then the latest" {
   expect worst([]) is none
 }
 
+test "a crack is dated by its first and last silent days" {
+  expect Crack { first: 31, opened: 44, last: 59, is_sealed: true }.describe()
+    == "1 Feb – 1 Mar 1970 · 29 days, sealed"
+  expect Crack { first: -1, opened: 12, last: 20, is_sealed: false }.describe()
+    == "31 Dec 1969 – 21 Jan 1970 · 22 days, still open"
+  expect Crack { first: 0, opened: 0, last: 0, is_sealed: true }.describe()
+    == "1 Jan 1970 · 1 day, sealed"
+}
+
 test "a slight gap doesn't shatter a face, even if it's the poster's longest" {
   expect reach(14, full_scale(14, 14)) < longest_reach / 5
   expect reach(300, full_scale(300, 14)) == longest_reach

@@ -6,7 +6,7 @@ import ./drawing { Point, at, number, pair }
 import ./expression
 import ./labels { FaceLabel }
 import ./lettering
-import ./mask { Mask, uniform }
+import ./mask { Mask }
 import ./wax
 
 const cell_width = 350.0

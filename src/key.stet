@@ -1,9 +1,8 @@
 // The small key at the foot of the poster, which dates each face's worst fracture, and says
 // what the cast has changed for it.
 import markup
-import time { Date, DayNumber }
 import ./batik { Batik, Face }
-import ./cracks { Crack }
+import ./cracks
 import ./drawing { at, number }
 import ./labels { FaceLabel }
 import ./lettering
@@ -68,33 +67,5 @@ fn third_line(parts: [Text]) -> Html {
 }
 
 fn fracture(face: Face) -> Text {
-  if cracks.worst(face.cracks) is some(crack) { describe(crack) } else { "never cracked" }
-}
-
-// Says, for example, "9 Mar – 2 May 1911 · 55 days, sealed".
-pub fn describe(crack: Crack) -> Text {
-  state = if crack.is_sealed { "sealed" } else { "still open" }
-  "{span(crack.first, crack.last)} · {crack.days().with_noun("day", "days")}, {state}"
-}
-
-pub fn span(first: DayNumber, last: DayNumber) -> Text {
-  from = Date.from_day_number(first)
-  to = Date.from_day_number(last)
-  end = "{day_and_month(to)} {to.year}"
-  if from == to { return end }
-  if from.year == to.year { return "{day_and_month(from)} – {end}" }
-  "{day_and_month(from)} {from.year} – {end}"
-}
-
-fn day_and_month(date: Date) -> Text { "{date.day} {short_month(date.month)}" }
-
-pub fn short_month(month: time.Month) -> Str { time.month_names[month - 1].first_bytes(3) }
-
-test "a crack is dated by its first and last silent days" {
-  expect describe(Crack { first: 31, opened: 44, last: 59, is_sealed: true })
-    == "1 Feb – 1 Mar 1970 · 29 days, sealed"
-  expect describe(Crack { first: -1, opened: 12, last: 20, is_sealed: false })
-    == "31 Dec 1969 – 21 Jan 1970 · 22 days, still open"
-  expect describe(Crack { first: 0, opened: 0, last: 0, is_sealed: true })
-    == "1 Jan 1970 · 1 day, sealed"
+  if cracks.worst(face.cracks) is some(crack) { crack.describe() } else { "never cracked" }
 }

@@ -3,6 +3,7 @@
 import fnv
 import math { tau }
 import random { Rng }
+import ./chance { uniform }
 import ./drawing { Point, at, pair }
 import ./names
 
@@ -28,8 +29,6 @@ pub data Mask {
 pub fn generator(name: Str, seed: Int) -> Rng {
   random.stream(fnv.hash_64(names.shape_key(name)), seed)
 }
-
-pub fn uniform(edit rng: Rng, low: F64, high: F64) -> F64 { low + (high - low) * rng.float() }
 
 pub fn Mask.new(edit rng: Rng) -> Mask {
   stoutness = uniform(edit rng, -1, 1)

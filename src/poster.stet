@@ -3,7 +3,8 @@ import markup
 import ./batik { Batik }
 import ./calendar
 import ./cloth
-import ./drawing { number }
+import ./dates
+import ./drawing { number, wax_color }
 import ./gallery
 import ./key
 import ./labels
@@ -20,7 +21,7 @@ pub fn draw(batik: Batik, title: Str, seed: Int) -> Text {
   height = (key_top + 50.0 + key.height(batik, inner_width) + 95.0).ceil()
   face_labels = labels.choose(batik.faces.map(face => face.name))
   svg: Html = """
-    <svg xmlns="http://www.w3.org/2000/svg" viewBox="0 0 {width} {height}" font-family="Georgia, 'Liberation Serif', 'Times New Roman', serif" fill="#e6e2bd">
+    <svg xmlns="http://www.w3.org/2000/svg" viewBox="0 0 {width} {height}" font-family="Georgia, 'Liberation Serif', 'Times New Roman', serif" fill="{wax_color}">
     <title>{title}</title>
     {cloth.ground(batik, width, height)}
     {heading(batik, title)}
@@ -47,7 +48,7 @@ fn heading(batik: Batik, title: Str) -> Html {
   """
     <g text-anchor="middle">
     <text x="{width / 2.0}" y="168" font-size="{number(shown.size)}">{shown.text}</text>
-    <text x="{width / 2.0}" y="216" font-size="23" font-style="italic" opacity=".8">{key.span(batik.first_day, batik.last_day)} · {coats} of wax · {cracks}</text>
+    <text x="{width / 2.0}" y="216" font-size="23" font-style="italic" opacity=".8">{dates.range_in_words(batik.first_day, batik.last_day)} · {coats} of wax · {cracks}</text>
     </g>
     """
 }
@@ -71,6 +72,6 @@ fn caption(name: Str, note: Str) -> Html {
   """
     <text y="20" font-size="16" letter-spacing="3.5">{name.upper_ascii()}</text>
     <text x="{inner_width}" y="20" font-size="17" font-style="italic" text-anchor="end" opacity=".78">{note}</text>
-    <path d="M0 34H{inner_width}" stroke="#e6e2bd" stroke-width="2.4" stroke-linecap="round" stroke-dasharray="0 8" opacity=".6"/>
+    <path d="M0 34H{inner_width}" stroke="{wax_color}" stroke-width="2.4" stroke-linecap="round" stroke-dasharray="0 8" opacity=".6"/>
     """
 }

@@ -2,16 +2,19 @@
 import time { Date, DayNumber }
 import ./baths { Bath }
 import ./batik { Batik }
+import ./dates { month_of }
 import ./stains
 
 pub fn text(batik: Batik) -> Text {
-  var story = "story {span(batik.first_day, batik.last_day)}\n"
+  var story = "story {range_in_digits(batik.first_day, batik.last_day)}\n"
   for face in batik.faces {
     story.add("name {face.name}\n")
     story.add("  {face.mood().name}, coats {face.coats}, silence {face.patience}\n")
     for crack in face.cracks {
       state = if crack.is_sealed { "sealed" } else { "open" }
-      story.add("  crack {span(crack.first, crack.last)}, days {crack.days()}, {state}\n")
+      story.add(
+        "  crack {range_in_digits(crack.first, crack.last)}, days {crack.days()}, {state}\n"
+      )
       for bath in stains.entering(crack, batik.baths) {
         story.add("    stain {month_and_dye(batik, bath)}\n")
       }
@@ -22,10 +25,10 @@ pub fn text(batik: Batik) -> Text {
   story
 }
 
-fn span(first: DayNumber, last: DayNumber) -> Text {
+fn range_in_digits(first: DayNumber, last: DayNumber) -> Text {
   "{Date.from_day_number(first)} to {Date.from_day_number(last)}"
 }
 
 fn month_and_dye(batik: Batik, bath: Bath) -> Text {
-  "{Date.from_day_number(bath.first).year_month()} {batik.faces[bath.dye].name}"
+  "{month_of(bath.first)} {batik.faces[bath.dye].name}"
 }

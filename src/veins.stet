@@ -4,8 +4,9 @@
 // branches together are longer whenever its trunk is, wherever they wander.
 import math { pi, tau }
 import random { Rng }
+import ./chance { uniform }
 import ./drawing { Point, at }
-import ./mask { Mask, uniform }
+import ./mask { Mask }
 
 // The wax split from `from` to `to` while the trunk's length went from `born` to `done`.
 pub data Edge { from: Point, to: Point, born: F64, done: F64, order: Order }

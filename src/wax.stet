@@ -3,8 +3,9 @@
 import markup
 import math { tau }
 import random { Rng }
+import ./chance { uniform }
 import ./drawing { Point, at, number, pair }
-import ./mask { Mask, uniform }
+import ./mask { Mask }
 
 pub const definitions: Html = embed "wax.svg"
 
