@@ -16,11 +16,24 @@ pub proof fn later_mentions_keep_stains(
   require id < before.faces.size, before.faces[id].cracks.has(crack)
 
   claim any grown in after.faces[id].cracks { has_grown(crack, grown) }
+
+  // The poster draws these.
   claim every grown: Crack {
     if has_grown(crack, grown) {
       every stain in stains.stretches(crack, before.baths) {
         stain.dye is none or any kept in stains.stretches(grown, after.baths) {
           kept == stain or is_still_soaking(before, crack, stain, kept)
+        }
+      }
+    }
+  }
+
+  // The printed story lists these.
+  claim every grown: Crack {
+    if has_grown(crack, grown) {
+      every bath in stains.entering(crack, before.baths) {
+        any again in stains.entering(grown, after.baths) {
+          is_same_bath(bath, again, before.last_day)
         }
       }
     }
@@ -48,6 +61,13 @@ spec fn is_still_soaking(before: Batik, crack: Crack, stain: Stretch, kept: Stre
       and bath.spans(crack.first + stain.until - 1)
       and bath.spans(crack.first + kept.until - 1)
   }
+}
+
+// A month keeps its dye if it was over by the day `end`.
+spec fn is_same_bath(bath: Bath, again: Bath, end: Int) -> Bool {
+  again.first == bath.first
+    and again.last == bath.last
+    and (again.dye == bath.dye or end < bath.last)
 }
 
 // Take one log under two casts. A face whose own mentions and silence are the same under both has

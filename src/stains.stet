@@ -2,6 +2,7 @@
 //
 // A crack grows from its root as the silence goes on. Each bath dyes all the bare cloth that the
 // crack has laid open by then, so a stain is a stretch of the crack, and none covers another.
+// That a stain stays as the log grows is promised by `batik.later_mentions_keep_stains`.
 import ./baths { Bath, Baths }
 import ./cracks { Crack, Days }
 
@@ -21,14 +22,6 @@ pub fn entering(crack: Crack, baths: Baths) -> List<Bath> {
 
 spec fn was_open_during(crack: Crack, bath: Bath) -> Bool {
   max(crack.opened, bath.first) <= min(crack.last, bath.last)
-}
-
-// Whether the crack has grown or been sealed since, it has every stain that it had before.
-pub proof fn stains_stay(earlier: Crack, later: Crack, baths: Baths, later_baths: Baths) {
-  require later.opened == earlier.opened, later.last >= earlier.last
-  require every bath in baths { later_baths.has(bath) }
-
-  claim every bath in entering(earlier, baths) { entering(later, later_baths).has(bath) }
 }
 
 // A stretch of a crack, which ends where the crack had got to after `until` days of silence, and

@@ -44,12 +44,6 @@ proof fn crack_stays(
   prove has_grown(crack, later)
 }
 
-spec fn is_same_bath(bath: Bath, again: Bath, end: Int) -> Bool {
-  again.first == bath.first
-    and again.last == bath.last
-    and (again.dye == bath.dye or end < bath.last)
-}
-
 proof fn bath_stays(bath: Bath, before: Batik, earlier: Lineup, after: Batik, later: Lineup) {
   require before.shows(earlier), after.shows(later), later.continues(earlier)
   require before.baths.has(bath)
