@@ -1,14 +1,12 @@
 #!/usr/bin/env python3
 """Runs logs that are large in each way, and expects a whole poster from each."""
-import os
-import subprocess
 from datetime import date, timedelta
+
+from program import run, run_on
 
 
 def poster(mentions, *options):
-    log = "".join(f"{date(1, 1, 1) + timedelta(day)} name {name}\n" for day, name in mentions)
-    command = [os.environ["PROGRAM"], "-", *options]
-    svg = subprocess.run(command, input=log.encode(), stdout=subprocess.PIPE, check=True).stdout
+    svg = run_on(((date(1, 1, 1) + timedelta(day), f"name {name}") for day, name in mentions), *options)
     assert svg.endswith(b"</svg>\n")
     return svg.count(b'class="face"'), svg.count(b'class="crack"'), svg.count(b'class="bath"')
 
@@ -23,8 +21,7 @@ assert poster((0, f"{'x' * 200} {at // 30} {'y' * 200} {at % 30}") for at in ran
 
 # One row with half a million times before its name.
 row = "2026-03-01" + ',9:30,"7 pm",' * 250_000 + "Ann"
-printed = subprocess.run([os.environ["PROGRAM"], "-", "--print-log"], input=row.encode(), stdout=subprocess.PIPE, check=True)
-assert printed.stdout == b"2026-03-01 Ann\n"
+assert run("-", "--print-log", log=row) == b"2026-03-01 Ann\n"
 
 # One year of half a million mentions, and the calendar's last, which one silence has run into.
 assert poster(((at // 100, at % 20) for at in range(500_000)), "--year", "0007") == (20, 0, 12)

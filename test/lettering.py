@@ -1,15 +1,14 @@
 #!/usr/bin/env python3
 """Sets a poster's lettering in Liberation Serif. Checks that all of it has room, and that it tells
 the faces apart."""
-import os
 import random
 import re
-import subprocess
-import xml.etree.ElementTree as ElementTree
 from collections import namedtuple
+from datetime import date
 from itertools import combinations
 
-SVG = "{http://www.w3.org/2000/svg}"
+from program import SVG, draw, groups, title
+
 HEM = 59
 COLUMNS = (26, 34)  # Under a face, and in the key.
 
@@ -48,12 +47,11 @@ def boxes(element, x=0, y=0, scale=1, anchor="start"):
         yield from boxes(child, x, y, scale, anchor)
 
 
-def check(names, title, months, *options):
+def check(names, heading, months, *options):
     """The names take turns to win each month."""
     turns = range(max(months, len(names)))
-    log = "".join(f"{2000 + at % months // 12}-{at % months % 12 + 1:02}-01 {names[at % len(names)]}\n" for at in turns)
-    command = [os.environ["PROGRAM"], "-", f"--title={title}", *options]
-    poster = ElementTree.fromstring(subprocess.run(command, input=log.encode(), stdout=subprocess.PIPE, check=True).stdout)
+    log = [(date(2000 + at % months // 12, at % months % 12 + 1, 1), names[at % len(names)]) for at in turns]
+    poster = draw(log, f"--title={heading}", *options)
 
     found = list(boxes(poster))
     width = float(poster.get("viewBox").split()[2])
@@ -63,11 +61,11 @@ def check(names, title, months, *options):
         is_apart = one.right < other.left or other.right < one.left or one.bottom < other.top or other.bottom < one.top
         assert is_apart, f"{one.text} runs into {other.text}"
 
-    faces, entries = (poster.findall(f".//{SVG}g[@class='{kind}']") for kind in ("face", "entry"))
-    under_faces, in_key = ([group.find(SVG + "text").text for group in groups] for groups in (faces, entries))
+    faces, entries = groups(poster, "face"), groups(poster, "entry")
+    under_faces, in_key = ([group.find(SVG + "text").text for group in place] for place in (faces, entries))
     for printed in under_faces, in_key:
         assert len(set(printed)) == len(faces), f"two faces are both {max(printed, key=printed.count)}"
-    return {face.find(SVG + "title").text: labels for face, *labels in zip(faces, under_faces, in_key)}
+    return {title(face): labels for face, *labels in zip(faces, under_faces, in_key)}
 
 
 def check_cuts(names):

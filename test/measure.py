@@ -1,56 +1,40 @@
 #!/usr/bin/env python3
 """Holds a ruler to finished posters, and compares them with a day-by-day model of the spec."""
 import math
-import os
 import random
 import re
-import subprocess
 import xml.etree.ElementTree as ElementTree
 from bisect import bisect
 from collections import Counter, namedtuple
 from datetime import date, timedelta
 from itertools import accumulate, combinations
 
-SVG = "{http://www.w3.org/2000/svg}"
+from program import SVG, draw, groups, run, run_on, title
+
 BARE_CLOTH = "#4a4c40"
 
 # What a cast says about one name. A cast is a dict of these.
 Role = namedtuple("Role", "also silence undyed colour hidden", defaults=[(), None, False, None, False])
 
 
-def run(*arguments, log=""):
-    command = [os.environ["PROGRAM"], *arguments]
-    return subprocess.run(command, input=log.encode(), stdout=subprocess.PIPE, check=True).stdout
-
-
-def groups(element, name):
-    return [group for group in element.iter(SVG + "g") if group.get("class") == name]
-
-
-def title(element):
-    return element.find(SVG + "title").text
-
-
-def run_on(mentions, patience, *options):
-    log = "".join(f"{day} {name}\n" for day, name in mentions)
-    return run("-", "--silence", str(patience), *options, log=log)
-
-
-def draw(mentions, patience, *options):
-    return ElementTree.fromstring(run_on(mentions, patience, *options))
+def options_for(patience, cast={}, only=False, year=None):
+    """Saves any cast, and returns the options that ask for all of these."""
+    options = ["--silence", str(patience)] + ["--only"] * only
+    if year:
+        options += ["--year", str(year)]
+    if cast:
+        save_cast(cast, "cast")
+        options += ["--cast", "cast"]
+    return options
 
 
 def save_cast(cast, path):
-    """Returns the options that name it."""
-    if not cast:
-        return []
     with open(path, "w", encoding="utf-8") as file:
         for name, role in cast.items():
             lines = [f"name {name}", *(f"also {other}" for other in role.also)]
             lines += [f"{word} {getattr(role, word)}" for word in ("silence", "colour") if getattr(role, word)]
             lines += [word for word in ("undyed", "hidden") if getattr(role, word)]
             print(*lines, sep="\n  ", file=file)
-    return ["--cast", path]
 
 
 def lines(element):
@@ -243,8 +227,8 @@ def check_stain_ends(ends, last_day, patience):
     """A stain ends where its crack had got to. So a second poster, on the same scale, has a face
     whose whole crack took that many days, and the two have to be equally long."""
     counts = {0} | {days for days, _ in ends}
-    brittle = save_cast({f"ruler {days}": Role(silence=1) for days in counts if 0 < days < patience}, "rulers")
-    rulers = draw([(last_day - timedelta(days), f"ruler {days}") for days in counts], patience, *brittle)
+    brittle = {f"ruler {days}": Role(silence=1) for days in counts if 0 < days < patience}
+    rulers = draw([(last_day - timedelta(days), f"ruler {days}") for days in counts], *options_for(patience, brittle))
     lengths = {title(face): sum(map(length, groups(face, "crack"))) for face in groups(rulers, "face")}
     for days, measured in ends:
         # A day adds at least 1e-4 on any scale, and points are rounded to 1e-6.
@@ -290,15 +274,15 @@ def apply_cast(log, patience, cast, only):
 
 
 def check(log, patience, cast={}, only=False, year=None):
-    options = save_cast(cast, "cast") + ["--only"] * only
+    options = options_for(patience, cast, only, year)
     history, roles = apply_cast(log, patience, cast, only)
     start, end = min(log)[0], max(log)[0]
     if year:
-        options += ["--year", str(year)]
         start, end = max(start, date(year, 1, 1)), min(end, date(year, 12, 31))
     mentions = [(day, name) for day, name in history if start <= day <= end]
     roles = {name: roles[name] for _, name in mentions}
-    poster = draw(log, patience, *options)
+    poster = draw(log, *options)
+    printed = run_on(log, "--print-story", *options)
     faces = {title(face): face for face in groups(poster, "face")}
     key = {entry.find(SVG + "text").text: entry for entry in groups(poster, "entry")}
     order = list(dict.fromkeys(name for _, name in sorted(history) if name in roles))
@@ -341,7 +325,7 @@ def check(log, patience, cast={}, only=False, year=None):
             assert [part.get("fill") for part in features.iter()].count(color) == 2, name
 
     check_stain_ends(stain_ends, end, patience)
-    check_story(run_on(log, patience, "--print-story", *options), poster, told, start, end)
+    check_story(printed, poster, told, start, end)
 
     measured.sort()
     for (days, run_length), (more_days, longer) in zip(measured, measured[1:]):
@@ -350,12 +334,11 @@ def check(log, patience, cast={}, only=False, year=None):
 
 def check_years(log, patience, cast={}, only=False):
     """Each year's poster is true, and together they have just the whole log's baths."""
-    options = save_cast(cast, "cast") + ["--only"] * only
-    whole = run_on(log, patience, *options)
+    whole = run_on(log, *options_for(patience, cast, only))
     baths = []
     for year in sorted({day.year for day, _ in apply_cast(log, patience, cast, only)[0]}):
         check(log, patience, cast, only, year)
-        poster = run_on(log, patience, "--year", str(year), *options)
+        poster = run_on(log, *options_for(patience, cast, only, year))
         assert poster == whole or min(log)[0].year < max(log)[0].year, year
         baths += map(title, groups(ElementTree.fromstring(poster), "bath"))
     assert baths == list(map(title, groups(ElementTree.fromstring(whole), "bath")))
