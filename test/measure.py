@@ -1,20 +1,16 @@
 #!/usr/bin/env python3
-"""Holds a ruler to finished posters, and compares them with a day-by-day model of the spec."""
+"""Holds a ruler to finished posters, and compares them with the day-by-day model in model.py."""
 import math
 import random
 import re
 import xml.etree.ElementTree as ElementTree
 from bisect import bisect
-from collections import Counter, namedtuple
+from collections import Counter
 from datetime import date, timedelta
 from itertools import accumulate, combinations
 
+from model import Role, apply_cast, counted, date_range, dated, iris, month, stains, story_of, winner, worst
 from program import SVG, draw, groups, run, run_on, title
-
-BARE_CLOTH = "#4a4c40"
-
-# What a cast says about one name. A cast is a dict of these.
-Role = namedtuple("Role", "also silence undyed colour hidden", defaults=[(), None, False, None, False])
 
 
 def options_for(patience, cast={}, only=False, year=None):
@@ -55,59 +51,27 @@ def texts(element):
     return [text.text for text in element.iter(SVG + "text")]
 
 
+def portraits(poster):
+    return {title(face): face for face in groups(poster, "face")}
+
+
+def entries(poster):
+    return {entry.find(SVG + "text").text: entry for entry in groups(poster, "entry")}
+
+
 def numbers(attribute):
     return [float(number) for number in re.findall(r"-?[0-9.]+", attribute)]
 
 
-def month(day):
-    return f"{day.year:04}-{day.month:02}"
-
-
-def silences(spoken, end, patience):
-    """Returns each long silence as its list of days, and whether it ended."""
-    found, silent = [], []
-    for number in range(min(spoken).toordinal(), end.toordinal() + 1):
-        day = date.fromordinal(number)
-        if day in spoken:
-            found.append((silent, True))
-            silent = []
-        else:
-            silent.append(day)
-    return [(days, sealed) for days, sealed in found + [(silent, False)] if len(days) >= patience]
-
-
-def date_range(first, last):
-    year = "" if first.year == last.year else f" {first.year}"
-    start = "" if first == last else f"{first.day} {first:%b}{year} – "
-    return f"{start}{last.day} {last:%b} {last.year}"
-
-
-def counted(count, noun):
-    return f"1 {noun}" if count == 1 else f"{count:,} {noun}s"
-
-
-def dated(days, sealed):
-    state = "sealed" if sealed else "still open"
-    return f"{date_range(days[0], days[-1])} · {counted(len(days), 'day')}, {state}"
-
-
-def winner(mentions, when, order):
-    """The most mentions take the month, then the latest mention, and then the later face."""
-    def standing(name):
-        days = [day for day, who in mentions if who == name and month(day) == when]
-        return len(days), max(days, default=date.min), order.index(name)
-
-    return max(order, key=standing)
-
-
-def check_baths(poster, mentions, order, colors):
-    """Returns each month's dye. The mentions are those that can win a month."""
+def check_baths(poster, story, colors):
+    """Returns each month's dye."""
+    mentions = [(day, name) for day, name in story.mentions if not story.faces[name].role.undyed]
     dyes = {}
     for bath in groups(poster, "bath"):
         when, name = title(bath).split(": ", 1)
         counts = Counter(who for day, who in mentions if month(day) == when)
         assert counts[name] == max(counts.values()), (when, name, counts)
-        assert name == winner(mentions, when, order), (when, name, counts)
+        assert name == winner(mentions, when, list(story.faces)), (when, name, counts)
         dyes[when] = next(bath.iter(SVG + "path")).get("fill")
         assert dyes[when] == colors[name], when
         assert texts(bath) in ([name], [None]) or name.startswith(texts(bath)[0].removesuffix("…")), when
@@ -140,14 +104,25 @@ def check_calendar(poster):
             assert abs(distance - apart * slot) < 0.06 + 5e-5 * abs(apart), (when, label.text)
 
 
-def check_heading(poster, mentions, patience, first, last):
-    totals = f"{counted(len(mentions), 'coat')} of wax · {counted(len(groups(poster, 'crack')), 'crack')}"
-    assert f"{date_range(first, last)} · {totals}" in texts(poster)
+def check_heading(poster, story, patience):
+    totals = f"{counted(len(story.mentions), 'coat')} of wax · {counted(len(groups(poster, 'crack')), 'crack')}"
+    assert f"{date_range(story.first, story.last)} · {totals}" in texts(poster)
     assert any(f"a silence of {counted(patience, 'day')} or more" in text for text in texts(poster) if text)
 
 
-def check_remarks(poster, key, roles, patience, is_hiding):
+def check_key(poster, story):
+    """Each face has an entry in its own place, which dates its worst fracture. Returns their colours."""
+    key = entries(poster)
+    assert list(key) == list(story.faces)
+    assert len({entry.get("transform") for entry in key.values()}) == len(key)
+    for name, face in story.faces.items():
+        assert texts(key[name])[1] == (dated(*worst(face.gaps)) if face.gaps else "never cracked"), name
+    return {name: entry.find(SVG + "circle").get("fill") for name, entry in key.items()}
+
+
+def check_remarks(poster, story, patience, is_hiding):
     """The key has each departure from the captions' rules, and the captions allow for them."""
+    key, roles = entries(poster), {name: face.role for name, face in story.faces.items()}
     for name, role in roles.items():
         remarks = ["undyed"] * role.undyed
         remarks += [f"cracks at {counted(role.silence, 'day')} of silence"] * (role.silence != patience)
@@ -158,23 +133,17 @@ def check_remarks(poster, key, roles, patience, is_hiding):
     assert ("unless a name has its own" in wording) == any(role.silence != patience for role in roles.values())
 
 
+def check_left_out(poster, story, log):
+    """A spelling that has no face is written nowhere."""
+    wording = " ".join(poster.itertext())
+    assert all(name not in wording for name in {name for _, name in log} - set(story.faces))
+
+
 def check_colors(colors, cast):
     owners = {role.colour.lower(): name for name, role in cast.items() if role.colour}
     assert len(set(colors.values())) == len(colors)
     assert all(owners.get(color, name) == name for name, color in colors.items())
     assert all(colors.get(name, color) == color for color, name in owners.items())
-
-
-def stains(silent_days, patience, dyes):
-    """Dips a crack day by day. Returns each stain's colour, and the days of silence at its end."""
-    ends = {}
-    for count, day in enumerate(silent_days, 1):
-        if count >= patience and month(day) in dyes:
-            ends[month(day)] = count
-    found = [(dyes[when], count) for when, count in ends.items()]
-    if len(silent_days) not in ends.values():
-        found.append((BARE_CLOTH, len(silent_days)))
-    return found
 
 
 def check_stains(crack, expected):
@@ -223,6 +192,43 @@ def check_wax(face, name, color, coats):
     return sorted((numbers(curve)[:2] for curve in path.split("Q")[1:]), key=bearing)
 
 
+def check_expression(drawn, face, own_color, dyes):
+    [features] = groups(drawn, face.mood)
+    if face.gaps:
+        color = iris(stains(worst(face.gaps)[0], face.role.silence, dyes), own_color)
+        assert [part.get("fill") for part in features.iter()].count(color) == 2, title(drawn)
+
+
+def drawn_cracks(drawn, face):
+    """Yields each of a face's gaps with its crack, which has to be in the right layer."""
+    assert sorted(map(title, groups(drawn, "crack"))) == sorted(dated(*gap) for gap in face.gaps), title(drawn)
+    for days, sealed in face.gaps:
+        [layer] = groups(drawn, "sealed" if sealed else "open")
+        [crack] = [each for each in layer if title(each) == dated(days, sealed)]
+        yield days, sealed, crack
+
+
+def check_faces(poster, story, patience, colors, dyes):
+    faces = portraits(poster)
+    assert list(faces) == list(story.faces)
+    lengths, stain_ends = [], []
+    for name, face in story.faces.items():
+        outline = check_wax(faces[name], name, colors[name], face.coats)
+        check_expression(faces[name], face, colors[name], dyes)
+        for days, _, crack in drawn_cracks(faces[name], face):
+            check_grows_from_rim(crack, outline)
+            stain_ends += check_stains(crack, stains(days, face.role.silence, dyes))
+            lengths.append((len(days), length(crack)))
+    check_stain_ends(stain_ends, story.last, patience)
+    check_longer_gaps_run_farther(lengths)
+
+
+def check_longer_gaps_run_farther(lengths):
+    ranked = sorted(lengths)
+    for (days, run_length), (more_days, longer) in zip(ranked, ranked[1:]):
+        assert days == more_days or run_length < longer, (days, more_days)
+
+
 def check_stain_ends(ends, last_day, patience):
     """A stain ends where its crack had got to. So a second poster, on the same scale, has a face
     whose whole crack took that many days, and the two have to be equally long."""
@@ -235,20 +241,16 @@ def check_stain_ends(ends, last_day, patience):
         assert abs(measured - lengths[f"ruler {days}"]) < 5e-5, (days, measured)
 
 
-def iris(cracked, own_color):
-    """The dye that holds most days of a crack, and of several, the one that came first."""
-    held, done = Counter(), 0
-    for color, days in cracked:
-        if color != BARE_CLOTH:
-            held[color] += days - done
-        done = days
-    return max(held, key=held.get, default=own_color)
-
-
-def check_story(story, poster, told_faces, first, last):
+def check_printed_story(printed, poster, story, colors, dyes):
     """The printed story has the facts that were measured on the poster, and no others."""
-    baths = ["bath " + title(bath).replace(": ", " ", 1) for bath in groups(poster, "bath")]
-    assert story.decode().split("\n") == [f"story {first} to {last}", *told_faces, *baths, ""]
+    told = [f"story {story.first} to {story.last}"]
+    for name, drawn in portraits(poster).items():
+        face = story.faces[name]
+        told += [f"name {name}", f"  {face.mood}, coats {face.coats}, silence {face.role.silence}"]
+        for days, sealed, crack in drawn_cracks(drawn, face):
+            told += tell_crack(crack, days, sealed, face.role.silence, dyes, colors)
+    told += ["bath " + title(bath).replace(": ", " ", 1) for bath in groups(poster, "bath")]
+    assert printed.decode().split("\n") == [*told, ""]
 
 
 def tell_crack(crack, days, sealed, patience, dyes, colors):
@@ -260,76 +262,21 @@ def tell_crack(crack, days, sealed, patience, dyes, colors):
         yield f"    stain {when} {names[stretch.get('stroke')]}"
 
 
-def apply_cast(log, patience, cast, only):
-    """Returns the mentions that show, in the cast's spellings, and the role of each name in them."""
-    spellings = {other.lower(): name for name, role in cast.items() for other in (name, *role.also)}
-    mentions, roles = [], {}
-    for day, written in log:
-        name = spellings.get(written.lower(), written)
-        role = cast.get(name, Role(hidden=only))
-        if not role.hidden:
-            mentions.append((day, name))
-            roles[name] = role._replace(silence=role.silence or patience)
-    return mentions, roles
-
-
 def check(log, patience, cast={}, only=False, year=None):
+    story = story_of(log, patience, cast, only, year)
     options = options_for(patience, cast, only, year)
-    history, roles = apply_cast(log, patience, cast, only)
-    start, end = min(log)[0], max(log)[0]
-    if year:
-        start, end = max(start, date(year, 1, 1)), min(end, date(year, 12, 31))
-    mentions = [(day, name) for day, name in history if start <= day <= end]
-    roles = {name: roles[name] for _, name in mentions}
-    poster = draw(log, *options)
-    printed = run_on(log, "--print-story", *options)
-    faces = {title(face): face for face in groups(poster, "face")}
-    key = {entry.find(SVG + "text").text: entry for entry in groups(poster, "entry")}
-    order = list(dict.fromkeys(name for _, name in sorted(history) if name in roles))
-    assert list(faces) == list(key) == order
-    colors = {name: entry.find(SVG + "circle").get("fill") for name, entry in key.items()}
+    poster, printed = draw(log, *options), run_on(log, "--print-story", *options)
+
+    colors = check_key(poster, story)
     check_colors(colors, cast)
-    dyes = check_baths(poster, [(day, name) for day, name in mentions if not roles[name].undyed], order, colors)
-    check_tides(poster, dyes, start)
+    dyes = check_baths(poster, story, colors)
+    check_tides(poster, dyes, story.first)
     check_calendar(poster)
-    check_heading(poster, mentions, patience, start, end)
-    check_remarks(poster, key, roles, patience, only or any(role.hidden for role in cast.values()))
-    wording = " ".join(poster.itertext())
-    assert all(name not in wording for name in {name for _, name in log} - set(roles))
-    assert len({entry.get("transform") for entry in key.values()}) == len(key)
-
-    measured, stain_ends, told = [], [], []
-    for name, face in faces.items():
-        silence = roles[name].silence
-        gaps = silences({day for day, who in history if who == name}, end, silence)
-        gaps = [(days, sealed) for days, sealed in gaps if days[-1] >= start]
-        coats = sum(who == name for _, who in mentions)
-        mood = "asleep" if not gaps else "mended" if gaps[-1][1] else "staring"
-        told += [f"name {name}", f"  {mood}, coats {coats}, silence {silence}"]
-        outline = check_wax(face, name, colors[name], coats)
-        cracks = groups(face, "crack")
-        assert sorted(map(title, cracks)) == sorted(dated(*gap) for gap in gaps), name
-        for days, sealed in gaps:
-            [layer] = groups(face, "sealed" if sealed else "open")
-            [crack] = [each for each in layer if title(each) == dated(days, sealed)]
-            stain_ends += check_stains(crack, stains(days, silence, dyes))
-            check_grows_from_rim(crack, outline)
-            measured.append((len(days), length(crack)))
-            told += tell_crack(crack, days, sealed, silence, dyes, colors)
-
-        [features] = groups(face, mood)
-        worst = max(reversed(gaps), key=lambda gap: len(gap[0]), default=None)
-        assert key[name].findall(SVG + "text")[1].text == (dated(*worst) if worst else "never cracked")
-        if worst:
-            color = iris(stains(worst[0], silence, dyes), colors[name])
-            assert [part.get("fill") for part in features.iter()].count(color) == 2, name
-
-    check_stain_ends(stain_ends, end, patience)
-    check_story(printed, poster, told, start, end)
-
-    measured.sort()
-    for (days, run_length), (more_days, longer) in zip(measured, measured[1:]):
-        assert days == more_days or run_length < longer, (days, more_days)
+    check_heading(poster, story, patience)
+    check_remarks(poster, story, patience, only or any(role.hidden for role in cast.values()))
+    check_left_out(poster, story, log)
+    check_faces(poster, story, patience, colors, dyes)
+    check_printed_story(printed, poster, story, colors, dyes)
 
 
 def check_years(log, patience, cast={}, only=False):
@@ -370,7 +317,7 @@ for _ in range(100):
         also = [names.pop().upper()] if names and rng.random() < 0.3 else []
         cast[name] = Role(also, rng.choice([None, 1, 5, 14, 60]), rng.random() < 0.4, colours.pop(), rng.random() < 0.2)
     patience, only = rng.choice([1, 5, 14, 45]), rng.random() < 0.3
-    if apply_cast(log, patience, cast, only)[0]:  # With no faces there's no poster, as main.tests checks.
+    if apply_cast(log, patience, cast, only)[0]:  # With no faces there's no poster, as the command's tests check.
         check(log, patience, cast, only)
         check_years(log, patience, cast, only)
 
